@@ -1,0 +1,46 @@
+// All of a family's days: an account for each benefit level, and a count of those taken together.
+import ./account { Account }
+import ./scheme { Scheme }
+import ./units { Eighths, Portion, full_day, overlap }
+
+// What a parent asks to be paid for one day. `level` is a position in the scheme's levels.
+pub data Request { level: Size, amount: Portion }
+
+pub type Ledger {
+  pub readonly accounts: List<Account>,
+  pub readonly together_limit: Eighths,
+  pub readonly together: Eighths = 0,
+}
+  claim @together <= @together_limit
+
+pub fn Ledger.new(scheme: Scheme) -> Ledger {
+  accounts = scheme.levels.map(level => {
+    Account(level.reserved_days_each * full_day, level.shared_days * full_day)
+  })
+
+  Ledger { accounts, together_limit: scheme.together.days * full_day }
+}
+
+pub fn Ledger.remaining(self) -> Eighths { @accounts.sum(account => account.remaining()) }
+
+// Draws one day for both parents, and returns what each is paid. When there isn't enough for both,
+// or they can't be paid together, the first parent comes first.
+pub fn Ledger.draw(edit self, requests: [Request; 2], may_overlap: Bool) -> [Portion; 2] {
+  require requests[0].level < @accounts.size and requests[1].level < @accounts.size
+
+  first = @accounts[requests[0].level].draw(0, requests[0].amount)
+  allowed_overlap = if may_overlap { min(first, @together_limit - @together) } else { 0 }
+  allowed = min(requests[1].amount, full_day - first + allowed_overlap)
+  second = @accounts[requests[1].level].draw(1, allowed)
+  @together += overlap(first, second)
+  [first, second]
+}
+
+// Lets all but `limit` expire, keeping the earlier levels first.
+pub fn Ledger.keep_at_most(edit self, limit: Eighths) {
+  var room = limit
+  for edit account in @accounts {
+    account.keep_at_most(room)
+    room -= account.remaining()
+  }
+}
