@@ -1,0 +1,68 @@
+// What the parents supply, and what it comes to on any one date.
+import time { Date }
+import ./units { Amount, Portion, full_day }
+
+pub data Plan { born: Date, preschool: Date, parents: [Parent; 2] }
+  where born < preschool, "preschool has to begin after the birth"
+
+pub data Parent {
+  name: Text,
+  employer: Text,
+  monthly_salary: Amount,
+  work: Rota<Portion>,
+  days_off: Set<Date> = Set(),  // Public holidays and vacation: at home, and on salary.
+  periods: Periods = [],
+}
+
+// Weeks from Monday to Sunday, which take turns. The first is the one that `anchor` falls in.
+pub data Rota<T: Plain> { anchor: Date, weeks: List<[T; 7]> } where weeks.size >= 1
+
+// A weekly plan that's followed from one date to another, including both.
+pub data Period { from: Date, to: Date, leave: Rota<Leave> } where from <= to
+
+pub type Periods = List<Period> where every i in 1..it.size { it[i - 1].to < it[i].from }
+
+// The part of a full day that a parent keeps free of work. `level` is a position in the scheme's
+// levels.
+pub data Leave { paid: Portion = 0, unpaid: Portion = 0, level: Size = 0 }
+  where paid + unpaid <= full_day
+
+// One parent's date as they planned it, before it's known whether there are days left to draw.
+pub data PlannedDay {
+  leave: Leave,
+  usual: Portion,     // What their work pattern has.
+  salaried: Portion,  // What the leave leaves of that.
+  worked: Portion,    // The same, but nothing on a day off.
+}
+
+pub fn Rota.on(self, date: Date) -> T {
+  days_since_monday = time.days_between(@anchor, date) + @anchor.weekday() - 1
+  @weeks[days_since_monday.floor_div(7).floor_mod(@weeks.size)][date.weekday() - 1]
+}
+
+fn Parent.leave_on(self, date: Date) -> Leave {
+  next = @periods.get(@periods.partition_point(period => period.to < date))
+  if next is some(period) and period.from <= date { period.leave.on(date) } else { Leave {} }
+}
+
+// Lays the leave over the work calendar. Leave is a part of a full day and not of the parent's own
+// hours, so someone who works half days can take half a day of it and still work.
+pub fn Parent.day(self, date: Date) -> PlannedDay {
+  claim result.worked <= result.salaried <= result.usual
+  claim result.salaried + result.leave.paid + result.leave.unpaid <= 8
+
+  leave = @leave_on(date)
+  usual = @work.on(date)
+  salaried = min(usual, full_day - leave.paid - leave.unpaid)
+  PlannedDay { leave, usual, salaried, worked: if @days_off.has(date) { 0 } else { salaried } }
+}
+
+// The day before preschool, or the end of the last period if that's later.
+pub fn Plan.last_day(self) -> Date {
+  var last = @preschool.plus_days(-1) else panic("the birth comes before preschool")
+  for parent in @parents {
+    if parent.periods.last() is some(period) and period.to > last { last = period.to }
+  }
+
+  last
+}

@@ -1,0 +1,38 @@
+import ./samples { daily, family, full_timer, on }
+
+test "weeks take turns from the anchor's Monday, in both directions" {
+  rota = Rota<Int> { anchor: on("2026-12-30"), weeks: [[1, 2, 3, 4, 5, 6, 7], [8; 7], [9; 7]] }
+  expect rota.on(on("2026-12-27")) == 9
+  expect rota.on(on("2026-12-28")) == 1
+  expect rota.on(on("2027-01-03")) == 7
+  expect rota.on(on("2027-01-04")) == 8
+  expect rota.on(on("2027-01-19")) == 2
+}
+
+test "a period includes both of its ends" {
+  parent = full_timer([
+    daily("2027-02-02", "2027-02-03", Leave { paid: 2, unpaid: 3 }),
+    daily("2027-02-04", "2027-02-04", Leave { paid: 8 }),
+  ])
+  week = on("2027-02-01").through(on("2027-02-07"))
+  expect week.map(date => parent.day(date).worked) == [8, 3, 3, 0, 8, 0, 0]
+}
+
+test "leave fills a part-timer's free hours before it takes any work away" {
+  var parent = full_timer([daily("2027-02-01", "2027-02-02", Leave { paid: 4 })])
+  parent.work.weeks[0] = [4, 6, 0, 0, 0, 0, 0]
+  expect parent.day(on("2027-02-01")).worked == 4
+  expect parent.day(on("2027-02-02")).worked == 4
+}
+
+test "a day off is salaried but not worked" {
+  var parent = full_timer([])
+  parent.days_off.add(on("2027-03-26"))
+  expect parent.day(on("2027-03-26")) is PlannedDay { salaried: 8, worked: 0, .. }
+}
+
+test "a plan runs until preschool, or until the last leave" {
+  summer = daily("2027-07-01", "2027-07-31", Leave { paid: 8 })
+  expect family([], []).last_day() == on("2027-02-28")
+  expect family([], [summer]).last_day() == on("2027-07-31")
+}
