@@ -40,6 +40,10 @@ pub fn Account.remaining(self) -> Eighths {
   @reserved[0].remaining + @reserved[1].remaining + @shared.remaining
 }
 
+pub fn Account.has_days_for(self, who: Who) -> Bool {
+  @reserved[who].remaining > 0 or @shared.remaining > 0
+}
+
 pub fn Account.used_by(self, who: Who) -> Eighths { @reserved[who].used + @shared_used_by[who] }
 
 // Draws as much of `wanted` as this parent has a right to, and returns how much that was. Their own
