@@ -1,7 +1,7 @@
 // Values that the library's tests share.
 import time { Date }
 import ./plan { Leave, Parent, Period, Periods, Plan, Rota }
-import ./scheme { Deadline, Level, Pay, Scheme, Together }
+import ./scheme { Deadline, Level, NoticeRules, Pay, Scheme, Together }
 
 // 14 days in all, which is few enough to run out of.
 pub fn small_scheme() -> Scheme {
@@ -22,6 +22,7 @@ pub fn small_scheme() -> Scheme {
     ],
     together: Together { days: 1, before_age_months: 1 },
     deadlines: [Deadline { age_months: 2, keep_days: 4 }, Deadline { age_months: 3, keep_days: 0 }],
+    notice: NoticeRules { usual: :months(2) },
   }
 }
 

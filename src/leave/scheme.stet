@@ -13,6 +13,7 @@ pub data Scheme {
   levels: List<Level>,  // A deadline keeps the earlier ones first, so list the best paid first.
   together: Together,
   deadlines: List<Deadline>,
+  notice: NoticeRules,
 }
 
 pub data Level { name: Text, reserved_days_each: WholeDays, shared_days: WholeDays, pay: Pay }
@@ -26,3 +27,7 @@ pub data Together { days: WholeDays, before_age_months: Age }
 
 // On the day that the child reaches this age, all but `keep_days` of the family's days expire.
 pub data Deadline { age_months: Age, keep_days: WholeDays }
+
+// How long before leave an employer has to be told. One that isn't listed gets the usual notice.
+pub data NoticeRules { usual: NoticePeriod, employers: Map<Text, NoticePeriod> = Map() }
+pub type NoticePeriod = months(Size) | weeks(Size) | days(Size)
