@@ -3,7 +3,9 @@ import time { Date }
 import ./units { Amount, Portion, full_day }
 
 pub data Plan { born: Date, preschool: Date, parents: [Parent; 2] }
-  where born < preschool, "preschool has to begin after the birth"
+  where born < preschool and every parent in parents {
+    every period in parent.periods { born <= period.from }
+  }
 
 pub data Parent {
   name: Text,

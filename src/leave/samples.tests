@@ -51,3 +51,6 @@ pub fn family(take first: Periods, take second: Periods, preschool: Str = "2027-
     parents: [full_timer(first), full_timer(second)],
   }
 }
+
+pub const example_scheme: Str = embed "../../examples/scheme.json"
+pub const example_plan: Str = embed "../../examples/plan.json"

@@ -1,4 +1,5 @@
 // What the personnel office supplies.
+import json { Json }
 import ./units { Amount }
 
 // The limit is more than two parents could draw in the calendar's 10,000 years.
@@ -14,7 +15,9 @@ pub data Scheme {
   together: Together,
   deadlines: List<Deadline>,
   notice: NoticeRules,
-}
+} where levels.size >= 1, "a scheme needs a benefit level"
+
+pub Scheme is Json
 
 pub data Level { name: Text, reserved_days_each: WholeDays, shared_days: WholeDays, pay: Pay }
 

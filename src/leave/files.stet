@@ -1,0 +1,164 @@
+// Reads a scheme and a plan from JSON. README.md describes both.
+import json { Json }
+import scan
+import time { Date }
+import unicode
+import ./notation { Dates, Fraction, read_weekdays }
+import ./plan { Leave, Parent, Period, Periods, Plan, Rota }
+import ./scheme { Level, Scheme }
+import ./units { Amount, Portion, full_day }
+
+// Says what's wrong with a file, and where.
+pub data Invalid { message: Text }
+
+data WrittenPlan {
+  born: Date,
+  preschool: Date,
+  holidays: List<Dates> = [],
+  parents: [WrittenParent; 2],
+}
+
+WrittenPlan is Json
+
+data WrittenParent {
+  name: Text,
+  employer: Text,
+  monthly_salary: Amount,
+  work: List<Map<Text, Fraction>>,
+  first_work_week: Date?,
+  days_off: List<Dates> = [],
+  leave: List<WrittenPeriod> = [],
+}
+
+data WrittenPeriod { from: Date, to: Date, weeks: List<Map<Text, WrittenLeave>> }
+
+data WrittenLeave {
+  paid: Fraction = Fraction { eighths: 0 },
+  unpaid: Fraction = Fraction { eighths: 0 },
+  level: Text?,
+}
+
+pub fn read_scheme(text: Str) -> Scheme {
+  scheme = decode<Scheme>(text)
+  refuse_repeats("level", scheme.levels.map(level => level.name))
+  refuse_repeats("employer", scheme.notice.employers.keys())
+  scheme
+}
+
+pub fn read_plan(text: Str, scheme: Scheme) -> Plan {
+  written = decode<WrittenPlan>(text)
+  if written.preschool <= written.born { fail invalid("preschool has to begin after the birth") }
+  refuse_repeats("parent", written.parents.map(parent => parent.name))
+  parents = written.parents.map(parent => {
+    read_parent(parent, written, scheme.levels) catch e { fail e.inside(parent.name) }
+  })
+
+  Plan { born: written.born, preschool: written.preschool, parents: [parents[0], parents[1]] }
+}
+
+fn read_parent(written: WrittenParent, family: WrittenPlan, levels: [Level]) -> Parent {
+  if written.leave.any(period => period.from < family.born) {
+    fail invalid("leave can't begin before the birth")
+  }
+
+  var days_off = Set<Date>()
+  for dates in family.holidays + written.days_off {
+    days_off.extend(dates.first.through(dates.last))
+  }
+
+  Parent {
+    name: written.name,
+    employer: written.employer,
+    monthly_salary: written.monthly_salary,
+    work: read_work(written, family.born) catch e { fail e.inside("work") },
+    days_off,
+    periods: read_periods(written.leave, levels),
+  }
+}
+
+fn read_work(written: WrittenParent, born: Date) -> Rota<Portion> {
+  weeks = read_weeks<Fraction, Portion>(written.work, 0, fraction => fraction.eighths)
+  if written.monthly_salary > 0 and weeks.all(week => week.all(worked => worked == 0)) {
+    fail invalid("a salary needs some working time")
+  }
+
+  // If weeks took turns from the birth, correcting a due date would silently swap them.
+  if weeks.size > 1 and written.first_work_week is none {
+    fail invalid("several weeks need a first_work_week")
+  }
+
+  Rota { anchor: written.first_work_week else born, weeks }
+}
+
+fn read_periods(written: [WrittenPeriod], levels: [Level]) -> Periods {
+  var periods = List<Period>()
+  for period in written.sorted_by(each => each.from) {
+    place = "leave from {period.from}"
+    if periods.last() is some(previous) and period.from <= previous.to {
+      fail invalid("it overlaps the leave from {previous.from}").inside(place)
+    }
+
+    periods.push(read_period(period, levels) catch e { fail e.inside(place) })
+  }
+
+  periods
+}
+
+fn read_period(written: WrittenPeriod, levels: [Level]) -> Period {
+  if written.to < written.from { fail invalid("it ends before it begins") }
+  weeks = read_weeks(written.weeks, Leave {}, leave => read_leave(leave, levels))
+  Period { from: written.from, to: written.to, leave: Rota { anchor: written.from, weeks } }
+}
+
+fn read_leave(written: WrittenLeave, levels: [Level]) -> Leave {
+  (paid, unpaid) = (written.paid.eighths, written.unpaid.eighths)
+  if paid + unpaid > full_day { fail invalid("paid and unpaid leave exceed one day") }
+  name = written.level else return Leave { paid, unpaid }
+  level = levels.find_where(each => each.name == name)
+    else fail invalid("the scheme has no level \"{name}\"")
+  Leave { paid, unpaid, level }
+}
+
+// A weekday that a week doesn't name gets `unnamed`.
+fn read_weeks<W: Owned, T: Plain>(
+  written: [Map<Text, W>],
+  unnamed: T,
+  read_day: fn(W) -> T fails Invalid,
+) -> List<[T; 7]> {
+  if written.is_empty() { fail invalid("there has to be at least one week") }
+  written.map(days => {
+    var week = [unnamed; 7], is_named = [false; 7]
+    for names, day in days {
+      weekdays = read_weekdays(names)
+        else fail invalid("\"{names}\" isn't a list of weekdays, such as mon-wed,fri")
+      value = read_day(day) catch e { fail e.inside(names) }
+      for weekday in weekdays {
+        if is_named[Int(weekday)] { fail invalid("{weekday.name} is named twice in one week") }
+        is_named[Int(weekday)] = true
+        week[Int(weekday)] = value
+      }
+    }
+
+    week
+  })
+}
+
+fn refuse_repeats(kind: Str, names: [Text]) {
+  var seen = Set<Text>()
+  for name in names {
+    if not seen.add(unicode.name_key(name)) { fail invalid("{kind} \"{name}\" is named twice") }
+  }
+}
+
+// It's strict because a misspelled field would otherwise change the plan without a word.
+fn decode<T: Json + Owned>(text: Str) -> T {
+  json.decode_strict<T>(text) catch e {
+    problem = invalid("{e}")
+    offset = e.offset else fail problem
+    if "{e.reason}".starts_with("line ") { fail problem }  // Some reasons give the line themselves.
+    fail problem.inside("line {scan.position(text, offset).line}")
+  }
+}
+
+fn invalid(message: Str) -> Invalid { Invalid { message } }
+fn Invalid.inside(self, place: Str) -> Invalid { invalid("{place}: {@message}") }

@@ -1,0 +1,69 @@
+import ./samples { example_plan, example_scheme, on }
+
+// Each returns what's wrong with the example once `before` has been replaced in it.
+fn scheme_problem(before: Str, after: Str) -> Text {
+  _ = read_scheme(example_scheme.replace(before, after)) catch e { return e.message }
+  "nothing"
+}
+
+fn plan_problem(before: Str, after: Str) -> Text {
+  _ = read_plan(example_plan.replace(before, after), read_scheme(example_scheme)) catch e {
+    return e.message
+  }
+
+  "nothing"
+}
+
+test "the example is read into eighths" {
+  [elin, jonas] = read_plan(example_plan, read_scheme(example_scheme)).parents
+  expect jonas.work.weeks == [[8, 8, 8, 8, 8, 0, 0], [8, 8, 8, 8, 0, 0, 0]]
+  expect jonas.day(on("2028-02-03")).leave == Leave { paid: 6, unpaid: 2 }
+  expect elin.day(on("2028-08-29")).leave == Leave { paid: 8, level: 1 }
+  expect elin.days_off.has(on("2028-08-25")) and not jonas.days_off.has(on("2028-08-25"))
+  expect elin.days_off.has(on("2027-12-25")) and jonas.days_off.has(on("2027-12-25"))
+}
+
+test "periods may be written in any order" {
+  expect plan_problem(`"2027-06-07", "to": "2027-06-27"`, `"2029-06-07", "to": "2029-06-27"`)
+    == "nothing"
+}
+
+test "a scheme's mistakes are named" {
+  expect scheme_problem("flat", "Income") == `level "Income" is named twice`
+  expect scheme_problem(`{"Region`, `{"region skåne": {"days": 1}, "Region`)
+    == `employer "Region Skåne" is named twice`
+  expect scheme_problem("210", "-1") == `line 6: "levels[0].shared_days": must be 0 to 10000000`
+  expect scheme_problem("77.6", "100.01").starts_with(`line 7: "levels[0].pay.percent": `)
+  expect scheme_problem("yearly_ceiling", "ceiling")
+    .starts_with(`"levels[0].pay": line 7: the name at column 32 isn't allowed here`)
+}
+
+test "mistakes in a plan's dates are named" {
+  expect plan_problem("2028-10-16", "2027-06-07") == "preschool has to begin after the birth"
+  expect plan_problem(`"born": "2027-06-07"`, `"born": "2027-06-08"`)
+    == "Elin: leave can't begin before the birth"
+  expect plan_problem("2028-01-30", "2028-08-28")
+    == "Elin: leave from 2028-08-28: it overlaps the leave from 2027-06-07"
+  expect plan_problem("2028-01-30", "2027-06-06")
+    == "Elin: leave from 2027-06-07: it ends before it begins"
+}
+
+test "mistakes in a weekly plan are named" {
+  expect plan_problem("1/4", "3/8")
+    == "Jonas: leave from 2028-01-31: thu-fri: paid and unpaid leave exceed one day"
+  expect plan_problem("flat", "low")
+    == `Elin: leave from 2028-08-28: mon-tue: the scheme has no level "low"`
+  expect plan_problem("mon-tue", "mon-wed")
+    == "Elin: leave from 2028-08-28: wed is named twice in one week"
+  expect plan_problem("0.5", "0.8").contains("must be a whole number of eighths")
+}
+
+test "mistakes in a parent are named" {
+  expect plan_problem("Jonas", "Elin") == `parent "Elin" is named twice`
+  expect plan_problem("mon-thu", "mån")
+    == `Jonas: work: "mån" isn't a list of weekdays, such as mon-wed,fri`
+  expect plan_problem(`[{"mon-fri": 1}]`, "[]") == "Elin: work: there has to be at least one week"
+  expect plan_problem(`[{"mon-fri": 1}]`, `[{}]`) == "Elin: work: a salary needs some working time"
+  expect plan_problem(`"first_work_week": "2027-06-07",`, "")
+    == "Jonas: work: several weeks need a first_work_week"
+}
