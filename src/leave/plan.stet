@@ -68,3 +68,10 @@ pub fn Plan.last_day(self) -> Date {
 
   last
 }
+
+// Says whether a scheme with this many levels has every level that the plan names.
+pub fn Plan.fits_levels(self, count: Size) -> Bool {
+  @parents.all(parent => parent.periods.all(period => {
+    period.leave.weeks.all(week => week.all(leave => leave.level < count))
+  }))
+}
