@@ -15,13 +15,32 @@ fn refusal(exit_code: u8, message: Str) -> CommandResult {
   CommandResult { exit_code, stderr: "leaveplan: {message}\n" }
 }
 
-test "the example gets a report" with scenarios {
+const example_report: Str = embed "../examples/report.txt"
+
+test "the example gets its report" with scenarios {
   with_tool(() => {
-    expect run_command("scheme plan")
-      == CommandResult { stdout: report_on(example_scheme, example_plan) }
-    expect run_command("scheme plan").stdout.contains("Taken together: 15 of 60\n")
+    expect run_command("scheme plan") == CommandResult { stdout: example_report }
     expect run_command("--help").stdout.contains("usage")
   })
+}
+
+test "a plan that asks for too much is shown what won't be paid, and why" {
+  scheme = example_scheme.replace(`"days": 60`, `"days": 10`).replace("210", "100")
+  expected = """
+    parent  level   first       last          days  why
+    Jonas   income  2027-06-21  2027-06-25       5  the days together are used up
+    Jonas   income  2028-07-04  2028-10-12  27 1/2  their own and the shared days are gone
+    Elin    income  2028-08-30  2028-10-04       3  their own and the shared days are gone
+    """
+  expect report_on(scheme, example_plan).contains(expected)
+
+  plan = example_plan.replace(`"wed": {"paid": 0.5},`, `"wed": {"paid": 1},`)
+  expect report_on(example_scheme, plan)
+    .contains("Jonas   income  2028-09-13  2028-10-04     2  the child is too old")
+}
+
+test "a name can't put control characters in the report" {
+  expect not report_on(example_scheme, example_plan.replace("Elin", `\u001b[2J`)).has(27)
 }
 
 test "each failure has its message and its exit code" with scenarios {

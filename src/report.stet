@@ -1,18 +1,26 @@
 // Writes an overview as plain text.
+import time { Date }
 import unicode { Align }
 import ./leave/account { Pot }
+import ./leave/care { Gap }
 import ./leave/income { Month }
+import ./leave/notation { Weekday }
+import ./leave/notice { Notice }
 import ./leave/overview { Overview }
 import ./leave/plan { Plan }
-import ./leave/scheme { Scheme }
-import ./leave/timeline { Timeline }
-import ./leave/units { Eighths, days_text }
+import ./leave/scheme { NoticePeriod, Scheme }
+import ./leave/timeline { Day, Expiry, Reason, Timeline }
+import ./leave/units { Eighths, Who, days_text, full_day }
 
 type Row = List<Text>
 
 pub fn render(scheme: Scheme, plan: Plan, overview: Overview) -> Text {
   sections = [
     balance_section(scheme, plan, overview.timeline),
+    refusals_section(scheme, plan, overview.timeline.days),
+    gaps_section(plan.preschool, overview.gaps),
+    expiries_section(scheme, plan, overview.timeline.expiries),
+    notices_section(plan, overview.notices),
     income_section(plan, overview.months),
   ]
 
@@ -58,6 +66,131 @@ fn pot_row(level: Str, owner: Str, pot: Pot, used_by: [Eighths; 2]) -> Row {
     days_text(pot.remaining),
     days_text(pot.expired),
   ]
+}
+
+// All the days that one parent is refused at one level, for one reason.
+data RefusedDays { first: Date, last: Date, amount: Eighths = 0 }
+
+fn refusals_section(scheme: Scheme, plan: Plan, days: [Day]) -> Text {
+  var groups = Map<(Who, Size, Reason), RefusedDays>()
+  for day in days {
+    for who, own in day.parents {
+      refusal = own.refusal else continue
+      edit group = groups.get_or_insert((who, own.level, refusal.reason), RefusedDays {
+        first: day.date,
+        last: day.date,
+      })
+
+      group.last = day.date
+      group.amount += refusal.amount
+    }
+  }
+
+  var rows = List<Row>()
+  for (who, level, reason), group in groups {
+    rows.push([
+      plan.parents[who].name,
+      scheme.levels[level].name,
+      "{group.first}",
+      "{group.last}",
+      days_text(group.amount),
+      explanation(reason),
+    ])
+  }
+
+  section(
+    "Planned days that won't be paid",
+    ["parent", "level", "first", "last", "days", "why"],
+    [:left, :left, :left, :left, :right],
+    rows,
+  )
+}
+
+table explanation(reason: Reason) -> Str {
+  :no_days_left          => "their own and the shared days are gone"
+  :no_days_together_left => "the days together are used up"
+  :too_old_for_together  => "the child is too old for days together"
+}
+
+fn gaps_section(preschool: Date, gaps: [Gap]) -> Text {
+  section(
+    "Gaps in care before preschool on {preschool}",
+    ["week of", "days", "uncovered"],
+    [:left, :right],
+    gaps.chunks_by(gap => gap.date.monday()).map(gaps_row),
+  )
+}
+
+fn gaps_row(week: [Gap]) -> Row {
+  total = week.sum(gap => Int(gap.amount))
+  ["{week[0].date.monday()}", days_text(total), week.map(gap_text).join(", ")]
+}
+
+fn gap_text(gap: Gap) -> Text {
+  weekday = Weekday.all[gap.date.weekday() - 1].name
+  if gap.amount == full_day { weekday } else { "{weekday} {days_text(gap.amount)}" }
+}
+
+fn expiries_section(scheme: Scheme, plan: Plan, expiries: [Expiry]) -> Text {
+  [first, second] = plan.parents
+  var rows = List<Row>()
+  for expiry in expiries {
+    for level, loss in expiry.losses {
+      if loss.reserved == [0, 0] and loss.shared == 0 { continue }
+      rows.push([
+        "{expiry.cutoff.date}",
+        age_text(expiry.cutoff.age_months),
+        scheme.levels[level].name,
+        days_text(loss.reserved[0]),
+        days_text(loss.reserved[1]),
+        days_text(loss.shared),
+      ])
+    }
+  }
+
+  section(
+    "Days that expire unless more are drawn",
+    ["draw before", "age", "level", "for {first.name}", "for {second.name}", "for either"],
+    [:left, :left, :left, :right, :right, :right],
+    rows,
+  )
+}
+
+fn age_text(months: Int) -> Text {
+  if months % 12 == 0 {
+    (months / 12).with_noun("year", "years")
+  } else {
+    months.with_noun("month", "months")
+  }
+}
+
+fn notices_section(plan: Plan, notices: [Notice]) -> Text {
+  section(
+    "Employers to notify",
+    ["by", "parent", "employer", "notice", "away from", "to"],
+    [],
+    notices.map(notice => notice_row(plan, notice)),
+  )
+}
+
+fn notice_row(plan: Plan, notice: Notice) -> Row {
+  parent = plan.parents[notice.who]
+  [
+    "{notice.due}",
+    parent.name,
+    parent.employer,
+    period_text(notice.ahead),
+    "{notice.from}",
+    "{notice.to}",
+  ]
+}
+
+fn period_text(period: NoticePeriod) -> Text {
+  match period {
+    :months(count) => count.with_noun("month", "months")
+    :weeks(count) => count.with_noun("week", "weeks")
+    :days(count) => count.with_noun("day", "days")
+  }
 }
 
 fn income_section(plan: Plan, months: [Month]) -> Text {

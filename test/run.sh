@@ -20,7 +20,7 @@ expect_text() {
 
 examples=$(dirname "$0")/../examples
 expect_exit 0 "$PROGRAM" "$examples/scheme.json" "$examples/plan.json"
-expect_text out 'Taken together: 15 of 60'
+diff "$examples/report.txt" out
 
 expect_exit 2 "$PROGRAM" "$examples/scheme.json" missing
 expect_text err 'no such file or folder'
