@@ -1,0 +1,105 @@
+// A slow, plain model of the rules, which calls none of the library's functions. Every eighth of
+// the entitlement is a token, and tokens are spent or expire one at a time.
+import time { Date }
+import ./care { Gap }
+import ./plan { Leave, Parent, Plan, Rota }
+import ./scheme { Scheme }
+
+pub type Fate = remaining | used_by(Int) | expired
+pub data Token { level: Int, owner: Int?, fate: Fate = :remaining }
+
+pub data Model {
+  tokens: List<Token> = [],
+  together: Int = 0,
+  paid: List<[Int; 2]> = [],
+  worked: List<[Int; 2]> = [],
+  gaps: List<Gap> = [],
+}
+
+pub fn Model.new(scheme: Scheme, plan: Plan) -> Model {
+  var model = Model {}
+  for level, rules in scheme.levels {
+    model.tokens.grow_by(rules.reserved_days_each * 8, Token { level, owner: 0 })
+    model.tokens.grow_by(rules.reserved_days_each * 8, Token { level, owner: 1 })
+    model.tokens.grow_by(rules.shared_days * 8, Token { level, owner: none })
+  }
+
+  var date = plan.born
+  while date < plan.preschool
+      or plan.parents.any(parent => parent.periods.any(period => date <= period.to)) {
+    model.live(scheme, plan, date)
+    date = date.plus_days(1) else panic("the tests' dates are near")
+  }
+
+  model
+}
+
+fn Model.live(edit self, scheme: Scheme, plan: Plan, date: Date) {
+  age = age_on(plan.born, date)
+  for deadline in scheme.deadlines {
+    if age >= deadline.age_months { @keep(deadline.keep_days * 8) }
+  }
+
+  var paid = [0, 0], worked = [0, 0]
+  for who, parent in plan.parents {
+    leave = leave_of(parent, date)
+    for _ in 0..leave.paid {
+      is_together = paid[0] + paid[1] >= 8
+      if is_together and age >= scheme.together.before_age_months { break }
+      if is_together and @together == scheme.together.days * 8 { break }
+      token = (@find(leave.level, who) else @find(leave.level, none)) else break
+      @tokens[token].fate = :used_by(who)
+      paid[who] += 1
+      if is_together { @together += 1 }
+    }
+
+    if not parent.days_off.has(date) { worked[who] = salaried(parent, date) }
+  }
+
+  @paid.push(paid)
+  @worked.push(worked)
+
+  // One parent works from the start of the day, and the other until its end.
+  amount = [0, 1, 2, 3, 4, 5, 6, 7].count(hour => hour < worked[0] and hour >= 8 - worked[1])
+  if amount > 0 and date < plan.preschool { @gaps.push(Gap { date, amount }) }
+}
+
+pub fn Model.keep(edit self, limit: Int) {
+  while @tokens.count(token => token.fate is :remaining) > limit {
+    level = @tokens.last_where(token => token.fate is :remaining)?.level else panic("one remains")
+    richer = if @count(level, 0, :remaining) > @count(level, 1, :remaining) { 0 } else { 1 }
+    token = (@find(level, none) else @find(level, richer)) else panic("one remains")
+    @tokens[token].fate = :expired
+  }
+}
+
+fn Model.find(self, level: Int, owner: Int?) -> Int? { @tokens.find(Token { level, owner }) }
+
+pub fn Model.count(self, level: Int, owner: Int?, fate: Fate) -> Int {
+  @tokens.count(token => token == Token { level, owner, fate })
+}
+
+fn age_on(born: Date, date: Date) -> Int {
+  has_turned = date.day >= born.day or date.day == time.days_in_month(date.year, date.month)
+  (date.year - born.year) * 12 + date.month - born.month - if has_turned { 0 } else { 1 }
+}
+
+pub fn look_up<T: Plain>(rota: Rota<T>, date: Date) -> T {
+  // The same week comes round again after a whole number of turns, so count from a date that's
+  // before any that a test asks about.
+  start = rota.anchor.plus_days(-35 * rota.weeks.size) else panic("the tests' dates are near")
+  mondays = start.through(date).count(each => each > start and each.weekday() == 1)
+  rota.weeks[mondays % rota.weeks.size][date.weekday() - 1]
+}
+
+pub fn leave_of(parent: Parent, date: Date) -> Leave {
+  period = parent.periods.first_where(each => each.from <= date <= each.to) else return Leave {}
+  look_up(period.leave, date)
+}
+
+pub fn salaried(parent: Parent, date: Date) -> Int {
+  leave = leave_of(parent, date)
+  var work: Int = look_up(parent.work, date)
+  while work + leave.paid + leave.unpaid > 8 { work -= 1 }
+  work
+}
