@@ -44,7 +44,11 @@ pub fn Account.has_days_for(self, who: Who) -> Bool {
   @reserved[who].remaining > 0 or @shared.remaining > 0
 }
 
-pub fn Account.used_by(self, who: Who) -> Eighths { @reserved[who].used + @shared_used_by[who] }
+pub spec fn Account.used_by(self, who: Who) -> Int { @reserved[who].used + @shared_used_by[who] }
+
+pub spec fn Account.entitlements(self) -> (Int, Int, Int) {
+  (@reserved[0].entitlement, @reserved[1].entitlement, @shared.entitlement)
+}
 
 // Draws as much of `wanted` as this parent has a right to, and returns how much that was. Their own
 // days go first, which leaves the most for the other parent.

@@ -11,7 +11,8 @@ test "a parent draws their own days, then the shared ones, and then nothing" {
   expect account.draw(1, 8) == 3
   expect account.draw(1, 8) == 0
   expect account.left() == (10, 0, 0)
-  expect (account.used_by(0), account.used_by(1)) == (0, 19)
+  expect (account.reserved[0].used, account.reserved[1].used) == (0, 10)
+  expect account.shared_used_by == [0, 9]
 }
 
 test "shared days expire first, and then those of the parent who has more" {

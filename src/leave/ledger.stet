@@ -23,10 +23,36 @@ pub fn Ledger.new(scheme: Scheme) -> Ledger {
 
 pub fn Ledger.remaining(self) -> Eighths { @accounts.sum(account => account.remaining()) }
 
+pub spec fn Ledger.has_limits_of(self, other: Ledger) -> Bool {
+  @together_limit == other.together_limit
+    and @accounts.size == other.accounts.size
+    and every level, account in @accounts {
+      account.entitlements() == other.accounts[level].entitlements()
+    }
+}
+
+pub spec fn Ledger.has_draws_of(self, other: Ledger) -> Bool {
+  @together == other.together
+    and @accounts.size == other.accounts.size
+    and every level, account in @accounts {
+      every who in 0..2 { account.used_by(who) == other.accounts[level].used_by(who) }
+    }
+}
+
 // Draws one day for both parents, and returns what each is paid. When there isn't enough for both,
 // or they can't be paid together, the first parent comes first.
 pub fn Ledger.draw(edit self, requests: [Request; 2], may_overlap: Bool) -> [Portion; 2] {
   require requests[0].level < @accounts.size and requests[1].level < @accounts.size
+  claim result[0] <= requests[0].amount and result[1] <= requests[1].amount
+  claim may_overlap or result[0] + result[1] <= full_day
+  claim @together == old @together + overlap(result[0], result[1])
+  claim @has_limits_of(old self)
+  claim every level, account in @accounts {
+    every who in 0..2 {
+      account.used_by(who) - (old @accounts)[level].used_by(who)
+        == if requests[who].level == level { result[who] } else { 0 }
+    }
+  }
 
   first = @accounts[requests[0].level].draw(0, requests[0].amount)
   allowed_overlap = if may_overlap { min(first, @together_limit - @together) } else { 0 }
@@ -38,6 +64,8 @@ pub fn Ledger.draw(edit self, requests: [Request; 2], may_overlap: Bool) -> [Por
 
 // Lets all but `limit` expire, keeping the earlier levels first.
 pub fn Ledger.keep_at_most(edit self, limit: Eighths) {
+  claim @has_limits_of(old self) and @has_draws_of(old self)
+
   var room = limit
   for edit account in @accounts {
     account.keep_at_most(room)

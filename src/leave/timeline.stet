@@ -26,15 +26,69 @@ pub data Loss { reserved: [Eighths; 2], shared: Eighths }
 // A date that was worked out isn't in the years 0 to 9999.
 pub data OutsideCalendar {}
 
+spec fn paid_to(who: Who, level: Int, days: [Day]) -> Int {
+  days.sum(day => if day.parents[who].level == level { day.parents[who].paid } else { 0 })
+}
+
+spec fn Day.paid(self) -> Int { @parents[0].paid + @parents[1].paid }
+spec fn paid_together(days: [Day]) -> Int { days.sum(day => max(day.paid() - 8, 0)) }
+
 pub fn lay_out(scheme: Scheme, plan: Plan) -> Timeline {
+  // The accounts have the scheme's days, and what they count as used is what the days paid.
+  claim if succeeds { result.ledger.accounts.size == scheme.levels.size }
+  claim if succeeds {
+    every at, level in scheme.levels {
+      result.ledger.accounts[at].entitlements()
+        == (level.reserved_days_each * 8, level.reserved_days_each * 8, level.shared_days * 8)
+    }
+  }
+
+  claim if succeeds {
+    every at, account in result.ledger.accounts {
+      every who in 0..2 { account.used_by(who) == paid_to(who, at, result.days) }
+    }
+  }
+
+  // Nobody is paid so much that it would have to come from the other parent's days.
+  claim if succeeds {
+    every at, level in scheme.levels {
+      every who in 0..2 {
+        paid_to(who, at, result.days) <= (level.reserved_days_each + level.shared_days) * 8
+      }
+    }
+  }
+
+  // Work and paid leave fit in one day.
+  claim if succeeds {
+    every day in result.days {
+      every own in day.parents { own.worked + own.paid <= 8 }
+    }
+  }
+
+  // Days together keep to their number and their age limit.
+  claim if succeeds { paid_together(result.days) <= scheme.together.days * 8 }
+  claim if succeeds and plan.born.plus_months(scheme.together.before_age_months) is some(end) {
+    every day in result.days { day.date < end or day.paid() <= 8 }
+  }
+
   cutoffs = cutoffs_for(scheme, plan.born)
   together_ends = date_at_age(plan.born, scheme.together.before_age_months)
   var ledger = Ledger(scheme), days = List<Day>(), expiries = List<Expiry>()
+  spec opening = ledger
   for date in plan.born.through(plan.last_day()) {
-    while expiries.size < cutoffs.size and cutoffs[expiries.size].date <= date {
-      expiries.push(expire(edit ledger, cutoffs[expiries.size]))
+    invariant ledger.has_limits_of(opening)
+    invariant ledger.together == paid_together(days)
+    invariant every at, account in ledger.accounts {
+      every who in 0..2 { account.used_by(who) == paid_to(who, at, days) }
     }
 
+    invariant every day in days {
+      every own in day.parents { own.worked + own.paid <= 8 }
+    }
+
+    invariant every day in days { day.date < together_ends or day.paid() <= 8 }
+
+    expiries.append(expire_on(date, edit ledger, cutoffs))
     days.push(draw_day(edit ledger, plan, date, may_overlap: date < together_ends))
   }
 
@@ -56,6 +110,19 @@ fn cutoffs_for(scheme: Scheme, born: Date) -> List<Cutoff> {
   })
 
   cutoffs.sorted_by(cutoff => cutoff.date)
+}
+
+fn expire_on(date: Date, edit ledger: Ledger, cutoffs: [Cutoff]) -> List<Expiry> {
+  claim ledger.has_limits_of(old ledger) and ledger.has_draws_of(old ledger)
+
+  var expiries = List<Expiry>()
+  for cutoff in cutoffs {
+    invariant ledger.has_limits_of(old ledger) and ledger.has_draws_of(old ledger)
+
+    if cutoff.date == date { expiries.push(expire(edit ledger, cutoff)) }
+  }
+
+  expiries
 }
 
 fn expire(edit ledger: Ledger, cutoff: Cutoff) -> Expiry {
