@@ -36,7 +36,14 @@ pub fn Account.new(reserved_each: Eighths, shared: Eighths) -> Account {
   Account { reserved: [Pot(reserved_each), Pot(reserved_each)], shared: Pot(shared) }
 }
 
+// What `remaining` returns, in arithmetic that can't overflow.
+pub spec fn Account.unspent(self) -> Int {
+  @reserved[0].remaining + @reserved[1].remaining + @shared.remaining
+}
+
 pub fn Account.remaining(self) -> Eighths {
+  claim result == @unspent()
+
   @reserved[0].remaining + @reserved[1].remaining + @shared.remaining
 }
 
@@ -66,7 +73,7 @@ pub fn Account.draw(edit self, who: Who, wanted: Portion) -> Portion {
 // Lets all but `limit` expire. Shared days go first, and then those of the parent who has more
 // left. The first parent keeps an odd eighth.
 pub fn Account.keep_at_most(edit self, limit: Eighths) {
-  claim @remaining() == min(limit, (old self).remaining())
+  claim @unspent() == min(limit, (old self).unspent())
   claim every who in 0..2 {
     @reserved[who].remaining >= min((old self).reserved[who].remaining, limit / 2)
   }

@@ -23,6 +23,9 @@ pub fn Ledger.new(scheme: Scheme) -> Ledger {
 
 pub fn Ledger.remaining(self) -> Eighths { @accounts.sum(account => account.remaining()) }
 
+spec fn unspent_in(accounts: [Account]) -> Int { accounts.sum(account => account.unspent()) }
+pub spec fn Ledger.unspent(self) -> Int { unspent_in(@accounts) }
+
 pub spec fn Ledger.has_limits_of(self, other: Ledger) -> Bool {
   @together_limit == other.together_limit
     and @accounts.size == other.accounts.size
@@ -46,6 +49,7 @@ pub fn Ledger.draw(edit self, requests: [Request; 2], may_overlap: Bool) -> [Por
   claim result[0] <= requests[0].amount and result[1] <= requests[1].amount
   claim may_overlap or result[0] + result[1] <= full_day
   claim @together == old @together + overlap(result[0], result[1])
+  claim @unspent() == (old self).unspent() - result[0] - result[1]
   claim @has_limits_of(old self)
   claim every level, account in @accounts {
     every who in 0..2 {
@@ -64,10 +68,14 @@ pub fn Ledger.draw(edit self, requests: [Request; 2], may_overlap: Bool) -> [Por
 
 // Lets all but `limit` expire, keeping the earlier levels first.
 pub fn Ledger.keep_at_most(edit self, limit: Eighths) {
+  claim @unspent() == min(limit, (old self).unspent())
   claim @has_limits_of(old self) and @has_draws_of(old self)
 
   var room = limit
-  for edit account in @accounts {
+  for done, edit account in @accounts {
+    invariant limit - room == unspent_in(@accounts[..done])
+    invariant limit - room == min(limit, unspent_in((old @accounts)[..done]))
+
     account.keep_at_most(room)
     room -= account.remaining()
   }

@@ -33,6 +33,10 @@ spec fn paid_to(who: Who, level: Int, days: [Day]) -> Int {
 spec fn Day.paid(self) -> Int { @parents[0].paid + @parents[1].paid }
 spec fn paid_together(days: [Day]) -> Int { days.sum(day => max(day.paid() - 8, 0)) }
 
+spec fn paid_since(start: Date, days: [Day]) -> Int {
+  days.sum(day => if day.date >= start { day.paid() } else { 0 })
+}
+
 pub fn lay_out(scheme: Scheme, plan: Plan) -> Timeline {
   // The accounts have the scheme's days, and what they count as used is what the days paid.
   claim if succeeds { result.ledger.accounts.size == scheme.levels.size }
@@ -71,11 +75,19 @@ pub fn lay_out(scheme: Scheme, plan: Plan) -> Timeline {
     every day in result.days { day.date < end or day.paid() <= 8 }
   }
 
+  // From a deadline on, no more is paid than it lets the family keep.
+  claim if succeeds {
+    every deadline in scheme.deadlines {
+      plan.born.plus_months(deadline.age_months) is some(date)
+        and paid_since(date, result.days) <= deadline.keep_days * 8
+    }
+  }
+
   cutoffs = cutoffs_for(scheme, plan.born)
   together_ends = date_at_age(plan.born, scheme.together.before_age_months)
   var ledger = Ledger(scheme), days = List<Day>(), expiries = List<Expiry>()
   spec opening = ledger
-  for date in plan.born.through(plan.last_day()) {
+  for done, date in plan.born.through(plan.last_day()) {
     invariant ledger.has_limits_of(opening)
     invariant ledger.together == paid_together(days)
     invariant every at, account in ledger.accounts {
@@ -87,6 +99,13 @@ pub fn lay_out(scheme: Scheme, plan: Plan) -> Timeline {
     }
 
     invariant every day in days { day.date < together_ends or day.paid() <= 8 }
+    invariant every cutoff in cutoffs {
+      if time.days_between(plan.born, cutoff.date) < done {
+        paid_since(cutoff.date, days) + ledger.unspent() <= cutoff.keep
+      } else {
+        paid_since(cutoff.date, days) == 0
+      }
+    }
 
     expiries.append(expire_on(date, edit ledger, cutoffs))
     days.push(draw_day(edit ledger, plan, date, may_overlap: date < together_ends))
@@ -99,10 +118,25 @@ pub fn lay_out(scheme: Scheme, plan: Plan) -> Timeline {
 }
 
 fn date_at_age(born: Date, months: Age) -> Date {
+  claim if succeeds { time.days_between(born, result) > 0 }
+
   born.plus_months(months) else fail OutsideCalendar {}
 }
 
 fn cutoffs_for(scheme: Scheme, born: Date) -> List<Cutoff> {
+  claim if succeeds {
+    every cutoff in result { time.days_between(born, cutoff.date) > 0 }
+  }
+
+  claim if succeeds {
+    every deadline in scheme.deadlines {
+      any cutoff in result {
+        born.plus_months(deadline.age_months) == cutoff.date
+          and cutoff.keep == deadline.keep_days * 8
+      }
+    }
+  }
+
   cutoffs = scheme.deadlines.map(deadline => Cutoff {
     date: date_at_age(born, deadline.age_months),
     age_months: deadline.age_months,
@@ -114,10 +148,14 @@ fn cutoffs_for(scheme: Scheme, born: Date) -> List<Cutoff> {
 
 fn expire_on(date: Date, edit ledger: Ledger, cutoffs: [Cutoff]) -> List<Expiry> {
   claim ledger.has_limits_of(old ledger) and ledger.has_draws_of(old ledger)
+  claim ledger.unspent() <= (old ledger).unspent()
+  claim every cutoff in cutoffs { cutoff.date != date or ledger.unspent() <= cutoff.keep }
 
   var expiries = List<Expiry>()
-  for cutoff in cutoffs {
+  for done, cutoff in cutoffs {
     invariant ledger.has_limits_of(old ledger) and ledger.has_draws_of(old ledger)
+    invariant ledger.unspent() <= (old ledger).unspent()
+    invariant every each in cutoffs[..done] { each.date != date or ledger.unspent() <= each.keep }
 
     if cutoff.date == date { expiries.push(expire(edit ledger, cutoff)) }
   }
