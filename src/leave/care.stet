@@ -6,7 +6,19 @@ import ./units { Portion, overlap }
 // The part of a date when both parents are at work, even if they stagger their hours.
 pub data Gap { date: Date, amount: Portion }
 
+spec fn work_on(day: Day) -> Int { day.parents[0].worked + day.parents[1].worked }
+
 pub fn gaps(days: [Day], preschool: Date) -> List<Gap> {
+  claim every day in days {
+    if day.date < preschool and work_on(day) > 8 { result.any(gap => gap.date == day.date) }
+  }
+
+  claim every gap in result {
+    gap.date < preschool
+      and gap.amount > 0
+      and days.any(day => day.date == gap.date and gap.amount == work_on(day) - 8)
+  }
+
   var found = List<Gap>()
   for day in days {
     amount = overlap(day.parents[0].worked, day.parents[1].worked)

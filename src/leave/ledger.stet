@@ -47,6 +47,11 @@ pub spec fn Ledger.has_draws_of(self, other: Ledger) -> Bool {
 pub fn Ledger.draw(edit self, requests: [Request; 2], may_overlap: Bool) -> [Portion; 2] {
   require requests[0].level < @accounts.size and requests[1].level < @accounts.size
   claim result[0] <= requests[0].amount and result[1] <= requests[1].amount
+  claim result[0] == requests[0].amount or not @accounts[requests[0].level].has_days_for(0)
+  claim if result[1] < requests[1].amount and @accounts[requests[1].level].has_days_for(1) {
+    result[0] + result[1] >= full_day and (not may_overlap or @together == @together_limit)
+  }
+
   claim may_overlap or result[0] + result[1] <= full_day
   claim @together == old @together + overlap(result[0], result[1])
   claim @unspent() == (old self).unspent() - result[0] - result[1]

@@ -10,8 +10,21 @@ import ./units { Who }
 // say so.
 pub data Notice { who: Who, due: Date, ahead: NoticePeriod, from: Date, to: Date }
 
+// Counts forward from the day that the employer is told, as the employer would.
+spec fn is_in_time(told: Date, ahead: NoticePeriod, start: Date) -> Bool {
+  match ahead {
+    :months(count) => told.plus_months(count) is some(end) and end <= start
+    :weeks(count) => time.days_between(told, start) >= 7 * count
+    :days(count) => time.days_between(told, start) >= count
+  }
+}
+
 // Lists a notice for each period that takes any working time, with the earliest due first.
 pub fn notices(rules: NoticeRules, plan: Plan) -> List<Notice> {
+  claim if succeeds {
+    every notice in result { is_in_time(notice.due, notice.ahead, notice.from) }
+  }
+
   var found = List<Notice>()
   for who, parent in plan.parents {
     ahead = period_for(rules, parent.employer)
@@ -45,6 +58,8 @@ fn is_absent(parent: Parent, date: Date) -> Bool {
 }
 
 fn due_date(start: Date, ahead: NoticePeriod) -> Date {
+  claim if succeeds { is_in_time(result, ahead, start) }
+
   due = match ahead {
     :months(count) => start.plus_months(-count)
     :weeks(count) => start.plus_days(-7 * count)

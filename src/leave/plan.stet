@@ -61,6 +61,8 @@ pub fn Parent.day(self, date: Date) -> PlannedDay {
 
 // The day before preschool, or the end of the last period if that's later.
 pub fn Plan.last_day(self) -> Date {
+  claim time.days_between(result, @preschool) <= 1
+
   var last = @preschool.plus_days(-1) else panic("the birth comes before preschool")
   for parent in @parents {
     if parent.periods.last() is some(period) and period.to > last { last = period.to }

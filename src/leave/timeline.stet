@@ -38,6 +38,19 @@ spec fn paid_since(start: Date, days: [Day]) -> Int {
 }
 
 pub fn lay_out(scheme: Scheme, plan: Plan) -> Timeline {
+  // Every date is there, with the work that was planned for it.
+  claim if succeeds {
+    result.days.map(day => day.date) == plan.born.through(plan.last_day())
+  }
+
+  claim if succeeds {
+    every day in result.days {
+      every who in 0..2 {
+        day.parents[who].worked == plan.parents[who].day(day.date).worked
+      }
+    }
+  }
+
   // The accounts have the scheme's days, and what they count as used is what the days paid.
   claim if succeeds { result.ledger.accounts.size == scheme.levels.size }
   claim if succeeds {
@@ -87,7 +100,15 @@ pub fn lay_out(scheme: Scheme, plan: Plan) -> Timeline {
   together_ends = date_at_age(plan.born, scheme.together.before_age_months)
   var ledger = Ledger(scheme), days = List<Day>(), expiries = List<Expiry>()
   spec opening = ledger
-  for done, date in plan.born.through(plan.last_day()) {
+  dates = plan.born.through(plan.last_day())
+  for done, date in dates {
+    invariant days.map(day => day.date) == dates[..done]
+    invariant every day in days {
+      every who in 0..2 {
+        day.parents[who].worked == plan.parents[who].day(day.date).worked
+      }
+    }
+
     invariant ledger.has_limits_of(opening)
     invariant ledger.together == paid_together(days)
     invariant every at, account in ledger.accounts {
