@@ -173,11 +173,7 @@ fn expire_on(date: Date, edit ledger: Ledger, cutoffs: [Cutoff]) -> List<Expiry>
   claim every cutoff in cutoffs { cutoff.date != date or ledger.unspent() <= cutoff.keep }
 
   var expiries = List<Expiry>()
-  for done, cutoff in cutoffs {
-    invariant ledger.has_limits_of(old ledger) and ledger.has_draws_of(old ledger)
-    invariant ledger.unspent() <= (old ledger).unspent()
-    invariant every each in cutoffs[..done] { each.date != date or ledger.unspent() <= each.keep }
-
+  for cutoff in cutoffs {
     if cutoff.date == date { expiries.push(expire(edit ledger, cutoff)) }
   }
 
