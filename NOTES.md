@@ -14,3 +14,18 @@
 5. After an age deadline, we're never paid for more days than it let us keep.
 6. Every day before preschool when nobody is home with our child is shown to us.
 7. If I tell my employer by the date shown, I've given the full notice.
+
+## Other rules
+- A parent's own reserved days are drawn before the shared ones. Shared days go to whoever takes them first.
+- When both can't be paid on one date, the parent who's listed first is paid first.
+- A day is paid in part if only a part is left. A level that runs out never falls back on another.
+- A parent whose day isn't paid still stays home, so a refusal makes no gap in care.
+- A child reaches an age on the same day of the month, or on the last day of a shorter month. A deadline applies before anything is drawn on that date.
+- A notice's months are counted back in the same way, and its date isn't moved off a weekend.
+- Each period that takes working time has its own notice, counted from its first day away. A holiday inside a period counts as a day away.
+- Leave on a holiday or a day off is drawn, and costs salary, as on any other day.
+- An employer is matched by name, whatever its capitals. A level's name has to match exactly.
+- A month's salary shrinks by the share of its working time that leave takes. The first and last months have their whole salary.
+- The daily rate, and each month's benefit and salary, are rounded half up to the öre.
+- These are refused: periods of one parent that overlap, a weekday that's named twice in a week, two parents, levels or employers with one name, and a salary with no working time.
+- Dates are in the years 0 to 9999, a count of days is at most 10 million, and an amount is at most a trillion kronor.
