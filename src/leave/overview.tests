@@ -1,85 +1,6 @@
-// Compares the library with the model, on families that have so few days and such early deadlines
-// that every limit is often reached.
-import random { Rng }
-import time { Date }
+// Compares the library with the model, on random families.
+import ./families { later, random_family }
 import ./model { Model }
-import ./plan { Leave, Parent, Period, Rota }
-import ./samples { on }
-import ./scheme { Deadline, Level, NoticeRules, Pay, Together }
-import ./units { Kronor, Portion }
-
-fn later(date: Date, days: Int) -> Date {
-  date.plus_days(days) else panic("the tests' dates are near")
-}
-
-fn random_scheme(edit rng: Rng) -> Scheme {
-  Scheme {
-    levels: List.filled_by(1 + rng.below(3), level => Level {
-      name: "{level}",
-      reserved_days_each: rng.below(9),
-      shared_days: rng.below(9),
-      pay: Pay { daily_minimum: Kronor.units(rng.below(100_000)) },
-    }),
-    together: Together { days: rng.below(3), before_age_months: 1 + rng.below(2) },
-    deadlines: List.filled_by(rng.below(4), _ => {
-      Deadline { age_months: 1 + rng.below(5), keep_days: rng.below(25) }
-    }),
-    notice: NoticeRules { usual: :weeks(3) },
-  }
-}
-
-fn random_rota<T: Plain>(edit rng: Rng, anchor: Date, random_day: fn(edit Rng) -> T) -> Rota<T> {
-  weeks = List.filled_by(1 + rng.below(3), _ => {
-    var week = [random_day(edit rng); 7]
-    for edit day in week { day = random_day(edit rng) }
-    week
-  })
-
-  Rota { anchor, weeks }
-}
-
-fn random_portion(edit rng: Rng) -> Portion {
-  if rng.below(2) == 0 { rng.below(9) } else { 8 * rng.below(2) }
-}
-
-fn random_leave(edit rng: Rng, levels: Size) -> Leave {
-  paid = random_portion(edit rng)
-  Leave { paid, unpaid: rng.below(9 - paid), level: rng.below(levels) }
-}
-
-fn random_parent(edit rng: Rng, born: Date, levels: Size) -> Parent {
-  var periods = List<Period>(), free_from = born
-  for _ in 0..rng.below(5) {
-    from = later(free_from, rng.below(2) * rng.below(30))
-    to = later(from, rng.below(25))
-    periods.push(Period {
-      from,
-      to,
-      leave: random_rota(edit rng, from, each => random_leave(edit each, levels)),
-    })
-
-    free_from = later(to, 1)
-  }
-
-  anchor = later(born, -rng.below(20))
-  Parent {
-    name: "",
-    employer: "",
-    monthly_salary: Kronor.units(rng.below(9_000_000)),
-    work: random_rota<Portion>(edit rng, anchor, random_portion),
-    days_off: Set.of(List.filled_by(5, _ => later(born, rng.below(90)))),
-    periods,
-  }
-}
-
-fn random_family(seed: u64) -> (Scheme, Plan) {
-  var rng = random.new(seed)
-  scheme = random_scheme(edit rng)
-  born = later(on("2027-12-27"), rng.below(7))  // Some of these days are missing from February.
-  first = random_parent(edit rng, born, scheme.levels.size)
-  second = random_parent(edit rng, born, scheme.levels.size)
-  (scheme, Plan { born, preschool: later(born, 1 + rng.below(100)), parents: [first, second] })
-}
 
 test "the days, the gaps and the balance match the model's" (seed: u64) {
   (scheme, plan) = random_family(seed)
