@@ -19,8 +19,10 @@
 - A parent's own reserved days are drawn before the shared ones. Shared days go to whoever takes them first.
 - When both can't be paid on one date, the parent who's listed first is paid first.
 - A day is paid in part if only a part is left. A level that runs out never falls back on another.
+- If an unpaid day has several reasons, one is given: that no days are left, then that the child is too old for days together, and last that those are used up.
 - A parent whose day isn't paid still stays home, so a refusal makes no gap in care.
 - A child reaches an age on the same day of the month, or on the last day of a shorter month. A deadline applies before anything is drawn on that date.
+- Deadlines at the same age apply in the scheme's order, and each shows what it takes.
 - A notice's months are counted back in the same way, and its date isn't moved off a weekend.
 - Each period that takes working time has its own notice, counted from its first day away. A holiday inside a period counts as a day away.
 - Leave on a holiday or a day off is drawn, and costs salary, as on any other day.

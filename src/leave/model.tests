@@ -2,8 +2,10 @@
 // the entitlement is a token, and tokens are spent or expire one at a time.
 import time { Date }
 import ./care { Gap }
+import ./families { later }
 import ./plan { Leave, Parent, Plan, Rota }
 import ./scheme { Scheme }
+import ./timeline { Cutoff, Expiry, Loss, Reason }
 
 pub type Fate = remaining | used_by(Int) | expired
 pub data Token { level: Int, owner: Int?, fate: Fate = :remaining }
@@ -13,7 +15,9 @@ pub data Model {
   together: Int = 0,
   paid: List<[Int; 2]> = [],
   worked: List<[Int; 2]> = [],
+  reasons: List<[Reason?; 2]> = [],
   gaps: List<Gap> = [],
+  expiries: List<Expiry> = [],
 }
 
 pub fn Model.new(scheme: Scheme, plan: Plan) -> Model {
@@ -28,29 +32,41 @@ pub fn Model.new(scheme: Scheme, plan: Plan) -> Model {
   while date < plan.preschool
       or plan.parents.any(parent => parent.periods.any(period => date <= period.to)) {
     model.live(scheme, plan, date)
-    date = date.plus_days(1) else panic("the tests' dates are near")
+    date = later(date, 1)
   }
 
+  // The later deadlines come to a family that draws nothing more.
+  var future = copy model
+  while future.expiries.size < scheme.deadlines.size {
+    future.pass_deadlines(scheme, plan.born, date)
+    date = later(date, 1)
+  }
+
+  model.expiries = future.expiries
   model
 }
 
 fn Model.live(edit self, scheme: Scheme, plan: Plan, date: Date) {
-  age = age_on(plan.born, date)
-  for deadline in scheme.deadlines {
-    if age >= deadline.age_months { @keep(deadline.keep_days * 8) }
-  }
-
-  var paid = [0, 0], worked = [0, 0]
+  @pass_deadlines(scheme, plan.born, date)
+  is_too_old = age_on(plan.born, date) >= scheme.together.before_age_months
+  var paid = [0, 0], worked = [0, 0], reasons: [Reason?; 2] = [none, none]
   for who, parent in plan.parents {
     leave = leave_of(parent, date)
     for _ in 0..leave.paid {
       is_together = paid[0] + paid[1] >= 8
-      if is_together and age >= scheme.together.before_age_months { break }
-      if is_together and @together == scheme.together.days * 8 { break }
-      token = (@find(leave.level, who) else @find(leave.level, none)) else break
-      @tokens[token].fate = :used_by(who)
-      paid[who] += 1
-      if is_together { @together += 1 }
+      if (@find(leave.level, who) else @find(leave.level, none)) is some(token) {
+        if is_together and is_too_old {
+          reasons[who] = :too_old_for_together
+        } else if is_together and @together == scheme.together.days * 8 {
+          reasons[who] = :no_days_together_left
+        } else {
+          @tokens[token].fate = :used_by(who)
+          paid[who] += 1
+          if is_together { @together += 1 }
+        }
+      } else {
+        reasons[who] = :no_days_left
+      }
     }
 
     if not parent.days_off.has(date) { worked[who] = salaried(parent, date) }
@@ -58,10 +74,28 @@ fn Model.live(edit self, scheme: Scheme, plan: Plan, date: Date) {
 
   @paid.push(paid)
   @worked.push(worked)
+  @reasons.push(reasons)
 
   // One parent works from the start of the day, and the other until its end.
   amount = [0, 1, 2, 3, 4, 5, 6, 7].count(hour => hour < worked[0] and hour >= 8 - worked[1])
   if amount > 0 and date < plan.preschool { @gaps.push(Gap { date, amount }) }
+}
+
+fn Model.pass_deadlines(edit self, scheme: Scheme, born: Date, date: Date) {
+  for deadline in scheme.deadlines {
+    if not (age_on(born, later(date, -1)) < deadline.age_months <= age_on(born, date)) { continue }
+    before = copy @tokens
+    @keep(deadline.keep_days * 8)
+    var losses = scheme.levels.map(_ => Loss { reserved: [0, 0], shared: 0 })
+    for at, token in @tokens {
+      if token == before[at] { continue }
+      edit loss = losses[token.level]
+      if token.owner is some(who) { loss.reserved[who] += 1 } else { loss.shared += 1 }
+    }
+
+    cutoff = Cutoff { date, age_months: deadline.age_months, keep: deadline.keep_days * 8 }
+    @expiries.push(Expiry { cutoff, losses })
+  }
 }
 
 pub fn Model.keep(edit self, limit: Int) {

@@ -12,6 +12,7 @@ test "the days, the gaps and the balance match the model's" (seed: u64) {
       expect own.paid == expected.paid[at][who] and own.worked == expected.worked[at][who]
       expect own.paid + (own.refusal?.amount else 0)
         == model.leave_of(plan.parents[who], day.date).paid
+      expect own.refusal?.reason == expected.reasons[at][who]
     }
   }
 
@@ -26,6 +27,11 @@ test "the days, the gaps and the balance match the model's" (seed: u64) {
       expect pot.expired == expected.count(level, who, :expired)
     }
   }
+}
+
+test "each deadline takes what the model's does, on the same date" (seed: u64) {
+  (scheme, plan) = random_family(seed)
+  expect Overview(scheme, plan).timeline.expiries == Model(scheme, plan).expiries
 }
 
 test "the expiries add up to what the model loses by the last deadline" (seed: u64) {
