@@ -4,11 +4,19 @@ import random { Rng }
 import time { Date }
 import ./plan { Leave, Parent, Period, Plan, Rota }
 import ./samples { on }
-import ./scheme { Deadline, Level, NoticeRules, Pay, Scheme, Together }
+import ./scheme { Deadline, Level, NoticeRules, Pay, Percent, Scheme, Together }
 import ./units { Kronor, Portion }
 
 pub fn later(date: Date, days: Int) -> Date {
   date.plus_days(days) else panic("the tests' dates are near")
+}
+
+// The minimum, the percentage and the ceiling each decide the rate for some of the salaries.
+fn random_pay(edit rng: Rng) -> Pay {
+  var pay = Pay { daily_minimum: Kronor.units(rng.below(100_000)) }
+  if rng.below(4) > 0 { pay.percent = Percent.units(rng.below(10_001)) }
+  if rng.below(2) > 0 { pay.yearly_ceiling = Kronor.units(rng.below(100_000_000)) }
+  pay
 }
 
 fn random_scheme(edit rng: Rng) -> Scheme {
@@ -17,7 +25,7 @@ fn random_scheme(edit rng: Rng) -> Scheme {
       name: "{level}",
       reserved_days_each: rng.below(9),
       shared_days: rng.below(9),
-      pay: Pay { daily_minimum: Kronor.units(rng.below(100_000)) },
+      pay: random_pay(edit rng),
     }),
     together: Together { days: rng.below(3), before_age_months: 1 + rng.below(2) },
     deadlines: List.filled_by(rng.below(4), _ => {

@@ -1,11 +1,13 @@
 // A slow, plain model of the rules, which calls none of the library's functions. Every eighth of
 // the entitlement is a token, and tokens are spent or expire one at a time.
-import time { Date }
+import time { Date, YearMonth }
 import ./care { Gap }
 import ./families { later }
+import ./income { Income, Month }
 import ./plan { Leave, Parent, Plan, Rota }
-import ./scheme { Scheme }
+import ./scheme { Pay, Scheme }
 import ./timeline { Cutoff, Expiry, Loss, Reason }
+import ./units { Kronor }
 
 pub type Fate = remaining | used_by(Int) | expired
 pub data Token { level: Int, owner: Int?, fate: Fate = :remaining }
@@ -112,6 +114,42 @@ fn Model.find(self, level: Int, owner: Int?) -> Int? { @tokens.find(Token { leve
 pub fn Model.count(self, level: Int, owner: Int?, fate: Fate) -> Int {
   @tokens.count(token => token == Token { level, owner, fate })
 }
+
+pub fn Model.months(self, scheme: Scheme, plan: Plan) -> List<Month> {
+  last = later(plan.born, @paid.size - 1)
+  plan.born.year_month().through(last.year_month()).map(month => Month {
+    month,
+    parents: [@income(scheme, plan, 0, month), @income(scheme, plan, 1, month)],
+  })
+}
+
+fn Model.income(self, scheme: Scheme, plan: Plan, who: Int, month: YearMonth) -> Income {
+  parent = plan.parents[who]
+  salary = parent.monthly_salary.units
+  var drawn = 0, benefit = 0, usual = 0, kept = 0
+  for date in month.first_day().through(month.last_day()) {
+    paid = if @paid.get(time.days_between(plan.born, date)) is some(both) { both[who] } else { 0 }
+    drawn += paid
+    benefit += paid * ore_per_day(scheme.levels[leave_of(parent, date).level].pay, salary)
+    usual += look_up(parent.work, date)
+    kept += salaried(parent, date)
+  }
+
+  Income {
+    drawn,
+    benefit: Kronor.units(rounded(benefit, 8)),
+    salary: Kronor.units(if usual == 0 { salary } else { rounded(salary * kept, usual) }),
+  }
+}
+
+fn ore_per_day(pay: Pay, monthly_ore: Int) -> Int {
+  var yearly = 12 * monthly_ore
+  if pay.yearly_ceiling is some(ceiling) and yearly > ceiling.units { yearly = ceiling.units }
+  max(rounded(yearly * pay.percent.units, 100 * 100 * 365), pay.daily_minimum.units)
+}
+
+// Divides, rounding a half up.
+fn rounded(amount: Int, divisor: Int) -> Int { (2 * amount + divisor) / (2 * divisor) }
 
 fn age_on(born: Date, date: Date) -> Int {
   has_turned = date.day >= born.day or date.day == time.days_in_month(date.year, date.month)

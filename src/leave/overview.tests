@@ -48,36 +48,9 @@ test "the expiries add up to what the model loses by the last deadline" (seed: u
   }
 }
 
-// Divides, rounding a half up.
-fn rounded(amount: Int, divisor: Int) -> Int { (2 * amount + divisor) / (2 * divisor) }
-
 test "each month's income follows from the model's days" (seed: u64) {
   (scheme, plan) = random_family(seed)
-  (months, expected) = (Overview(scheme, plan).months, Model(scheme, plan))
-  last = later(plan.born, expected.paid.size - 1)
-  expect months.map(month => month.month) == plan.born.year_month().through(last.year_month())
-  for month in months {
-    for who, parent in plan.parents {
-      var drawn = 0, benefit = 0, usual = 0, salaried = 0
-      for date in month.month.first_day().through(month.month.last_day()) {
-        paid = if plan.born <= date <= last {
-          expected.paid[time.days_between(plan.born, date)][who]
-        } else {
-          0
-        }
-
-        drawn += paid
-        benefit += paid * scheme.levels[model.leave_of(parent, date).level].pay.daily_minimum.units
-        usual += model.look_up(parent.work, date)
-        salaried += model.salaried(parent, date)
-      }
-
-      (shown, salary) = (month.parents[who], parent.monthly_salary.units)
-      expect shown.drawn == drawn and shown.benefit.units == rounded(benefit, 8)
-      expect shown.salary.units
-        == if usual == 0 { salary } else { rounded(salary * salaried, usual) }
-    }
-  }
+  expect Overview(scheme, plan).months == Model(scheme, plan).months(scheme, plan)
 }
 
 test "every day away from work is in one notice, which is due in time" (seed: u64) {
