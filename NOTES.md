@@ -25,6 +25,7 @@
 - Deadlines at the same age apply in the scheme's order, and each shows what it takes.
 - A notice's months are counted back in the same way, and its date isn't moved off a weekend.
 - Each period that takes working time has its own notice, counted from its first day away. A holiday inside a period counts as a day away.
+- Notices are listed with the earliest due first. On one date, those of the parent who's listed first come first.
 - Leave on a holiday or a day off is drawn, and costs salary, as on any other day.
 - An employer is matched by name, whatever its capitals. A level's name has to match exactly.
 - A month's salary shrinks by the share of its working time that leave takes. The first and last months have their whole salary.

@@ -2,9 +2,10 @@
 // reached.
 import random { Rng }
 import time { Date }
+import unicode
 import ./plan { Leave, Parent, Period, Plan, Rota }
 import ./samples { on }
-import ./scheme { Deadline, Level, NoticeRules, Pay, Percent, Scheme, Together }
+import ./scheme { Deadline, Level, NoticePeriod, NoticeRules, Pay, Percent, Scheme, Together }
 import ./units { Kronor, Portion }
 
 pub fn later(date: Date, days: Int) -> Date {
@@ -19,6 +20,27 @@ fn random_pay(edit rng: Rng) -> Pay {
   pay
 }
 
+// One name begins another, and must not be taken for it.
+const employers: List<Text> = ["Klang", "Klang AB", "Region Skåne"]
+
+fn random_notice_period(edit rng: Rng) -> NoticePeriod {
+  match rng.below(3) {
+    0 => :months(rng.below(14))
+    1 => :weeks(rng.below(9))
+    else => :days(rng.below(40))
+  }
+}
+
+fn random_notice_rules(edit rng: Rng) -> NoticeRules {
+  var rules = NoticeRules { usual: random_notice_period(edit rng) }, names = copy employers
+  rng.shuffle(edit names)
+  for name in names[..rng.below(names.size + 1)] {
+    rules.employers[name] = random_notice_period(edit rng)
+  }
+
+  rules
+}
+
 fn random_scheme(edit rng: Rng) -> Scheme {
   Scheme {
     levels: List.filled_by(1 + rng.below(3), level => Level {
@@ -31,7 +53,7 @@ fn random_scheme(edit rng: Rng) -> Scheme {
     deadlines: List.filled_by(rng.below(4), _ => {
       Deadline { age_months: 1 + rng.below(5), keep_days: rng.below(25) }
     }),
-    notice: NoticeRules { usual: :weeks(3) },
+    notice: random_notice_rules(edit rng),
   }
 }
 
@@ -69,9 +91,10 @@ fn random_parent(edit rng: Rng, born: Date, levels: Size) -> Parent {
   }
 
   anchor = later(born, -rng.below(20))
+  employer = employers[rng.below(employers.size)]
   Parent {
     name: "",
-    employer: "",
+    employer: if rng.below(2) == 0 { employer } else { unicode.upper(employer) },
     monthly_salary: Kronor.units(rng.below(9_000_000)),
     work: random_rota<Portion>(edit rng, anchor, random_portion),
     days_off: Set.of(List.filled_by(5, _ => later(born, rng.below(90)))),

@@ -1,11 +1,13 @@
 // A slow, plain model of the rules, which calls none of the library's functions. Every eighth of
 // the entitlement is a token, and tokens are spent or expire one at a time.
 import time { Date, YearMonth }
+import unicode
 import ./care { Gap }
 import ./families { later }
 import ./income { Income, Month }
+import ./notice { Notice }
 import ./plan { Leave, Parent, Plan, Rota }
-import ./scheme { Pay, Scheme }
+import ./scheme { NoticePeriod, NoticeRules, Pay, Scheme }
 import ./timeline { Cutoff, Expiry, Loss, Reason }
 import ./units { Kronor }
 
@@ -150,6 +152,47 @@ fn ore_per_day(pay: Pay, monthly_ore: Int) -> Int {
 
 // Divides, rounding a half up.
 fn rounded(amount: Int, divisor: Int) -> Int { (2 * amount + divisor) / (2 * divisor) }
+
+pub fn notices(rules: NoticeRules, plan: Plan) -> List<Notice> {
+  var found = List<Notice>()
+  for who, parent in plan.parents {
+    ahead = period_of(rules, parent)
+    for period in parent.periods {
+      var from = period.from, to = period.to
+      while from <= to and not is_away(parent, from) { from = later(from, 1) }
+      if from > to { continue }
+      while not is_away(parent, to) { to = later(to, -1) }
+      due = count_back(from, ahead)
+      found.insert(found.count(other => other.due <= due), Notice { who, due, ahead, from, to })
+    }
+  }
+
+  found
+}
+
+pub fn is_away(parent: Parent, date: Date) -> Bool {
+  salaried(parent, date) != look_up(parent.work, date)
+}
+
+pub fn period_of(rules: NoticeRules, parent: Parent) -> NoticePeriod {
+  listed = rules.employers.entry_list()
+  listed.first_where(entry => unicode.upper(entry.key) == unicode.upper(parent.employer))?.value
+    else rules.usual
+}
+
+pub fn count_back(start: Date, ahead: NoticePeriod) -> Date {
+  var date = start
+  match ahead {
+    :days(count) => for _ in 0..count { date = later(date, -1) }
+    :weeks(count) => for _ in 0..count { date = later(date, -7) }
+    :months(count) => {
+      for _ in 0..count { date = later(date, -date.day) }  // The end of the month before.
+      while date.day > start.day { date = later(date, -1) }
+    }
+  }
+
+  date
+}
 
 fn age_on(born: Date, date: Date) -> Int {
   has_turned = date.day >= born.day or date.day == time.days_in_month(date.year, date.month)

@@ -1,5 +1,5 @@
 // Compares the library with the model, on random families.
-import ./families { later, random_family }
+import ./families { random_family }
 import ./model { Model }
 
 test "the days, the gaps and the balance match the model's" (seed: u64) {
@@ -58,10 +58,16 @@ test "every day away from work is in one notice, which is due in time" (seed: u6
   overview = Overview(scheme, plan)
   for day in overview.timeline.days {
     for who, parent in plan.parents {
-      if model.salaried(parent, day.date) == model.look_up(parent.work, day.date) { continue }
+      if not model.is_away(parent, day.date) { continue }
       covering =
         overview.notices.filter(each => each.who == who and each.from <= day.date <= each.to)
-      expect covering is [only] and later(only.due, 21) == only.from
+      ahead = model.period_of(scheme.notice, parent)
+      expect covering is [only] and only.due == model.count_back(only.from, ahead)
     }
   }
+}
+
+test "the notices match the model's" (seed: u64) {
+  (scheme, plan) = random_family(seed)
+  expect Overview(scheme, plan).notices == model.notices(scheme.notice, plan)
 }
