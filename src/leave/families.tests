@@ -44,7 +44,7 @@ fn random_notice_rules(edit rng: Rng) -> NoticeRules {
 fn random_scheme(edit rng: Rng) -> Scheme {
   Scheme {
     levels: List.filled_by(1 + rng.below(3), level => Level {
-      name: "{level}",
+      name: ["high", "middle", "low"][level],
       reserved_days_each: rng.below(9),
       shared_days: rng.below(9),
       pay: random_pay(edit rng),
@@ -76,7 +76,17 @@ fn random_leave(edit rng: Rng, levels: Size) -> Leave {
   Leave { paid, unpaid: rng.below(9 - paid), level: rng.below(levels) }
 }
 
-fn random_parent(edit rng: Rng, born: Date, levels: Size) -> Parent {
+fn random_dates(edit rng: Rng, born: Date) -> Set<Date> {
+  var dates = Set<Date>()
+  for _ in 0..rng.below(5) {
+    first = later(born, rng.below(90))
+    dates.extend(first.through(later(first, rng.below(3))))
+  }
+
+  dates
+}
+
+fn random_parent(edit rng: Rng, name: Str, born: Date, levels: Size) -> Parent {
   var periods = List<Period>(), free_from = born
   for _ in 0..rng.below(5) {
     from = later(free_from, rng.below(2) * rng.below(30))
@@ -90,14 +100,14 @@ fn random_parent(edit rng: Rng, born: Date, levels: Size) -> Parent {
     free_from = later(to, 1)
   }
 
-  anchor = later(born, -rng.below(20))
+  anchor = if rng.below(4) == 0 { born } else { later(born, rng.below(41) - 20) }
   employer = employers[rng.below(employers.size)]
   Parent {
-    name: "",
+    name,
     employer: if rng.below(2) == 0 { employer } else { unicode.upper(employer) },
     monthly_salary: Kronor.units(rng.below(9_000_000)),
     work: random_rota<Portion>(edit rng, anchor, random_portion),
-    days_off: Set.of(List.filled_by(5, _ => later(born, rng.below(90)))),
+    days_off: random_dates(edit rng, born),
     periods,
   }
 }
@@ -106,7 +116,11 @@ pub fn random_family(seed: u64) -> (Scheme, Plan) {
   var rng = random.new(seed)
   scheme = random_scheme(edit rng)
   born = later(on("2027-12-27"), rng.below(7))  // Some of these days are missing from February.
-  first = random_parent(edit rng, born, scheme.levels.size)
-  second = random_parent(edit rng, born, scheme.levels.size)
+  var first = random_parent(edit rng, "Elin", born, scheme.levels.size)
+  var second = random_parent(edit rng, "Jonas", born, scheme.levels.size)
+  holidays = random_dates(edit rng, born)
+  first.days_off.add_all(holidays)
+  second.days_off.add_all(holidays)
+  if rng.below(10) == 0 { second.work.weeks = [[0; 7]] }
   (scheme, Plan { born, preschool: later(born, 1 + rng.below(100)), parents: [first, second] })
 }

@@ -1,4 +1,5 @@
 import ./samples { example_plan, example_scheme, on }
+import ./writing { WrittenFamily }
 
 // Each returns what's wrong with the example once `before` has been replaced in it.
 fn scheme_problem(before: Str, after: Str) -> Text {
@@ -21,6 +22,22 @@ test "the example is read into eighths" {
   expect elin.day(on("2028-08-29")).leave == Leave { paid: 8, level: 1 }
   expect elin.days_off.has(on("2028-08-25")) and not jonas.days_off.has(on("2028-08-25"))
   expect elin.days_off.has(on("2027-12-25")) and jonas.days_off.has(on("2027-12-25"))
+}
+
+test "a random family reads back from its files" (seed: u64) {
+  family = WrittenFamily(seed)
+  expect read_scheme(family.scheme_json) == family.scheme
+  expect read_plan(family.plan_json, family.scheme) == family.plan
+}
+
+test "work takes turns from the week of first_work_week, and leave from the week of from" {
+  text = example_plan
+    .replace(`"first_work_week": "2027-06-07"`, `"first_work_week": "2027-06-17"`)
+    .replace(`"2027-06-27"`, `"2027-06-20"`)
+    .replace(`[{"mon-fri": {"paid": 1}}]`, `[{"mon": {"paid": 1}}, {"mon": {"paid": 0.5}}]`)
+  jonas = read_plan(text, read_scheme(example_scheme)).parents[1]
+  expect ["2027-06-11", "2027-06-18"].map(friday => Int(jonas.day(on(friday)).usual)) == [0, 8]
+  expect ["2027-06-07", "2027-06-14"].map(monday => Int(jonas.day(on(monday)).leave.paid)) == [8, 4]
 }
 
 test "periods may be written in any order" {

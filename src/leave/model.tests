@@ -202,7 +202,7 @@ fn age_on(born: Date, date: Date) -> Int {
 pub fn look_up<T: Plain>(rota: Rota<T>, date: Date) -> T {
   // The same week comes round again after a whole number of turns, so count from a date that's
   // before any that a test asks about.
-  start = rota.anchor.plus_days(-35 * rota.weeks.size) else panic("the tests' dates are near")
+  start = rota.anchor.plus_days(-70 * rota.weeks.size) else panic("the tests' dates are near")
   mondays = start.through(date).count(each => each > start and each.weekday() == 1)
   rota.weeks[mondays % rota.weeks.size][date.weekday() - 1]
 }
