@@ -1,0 +1,187 @@
+// Takes random families from their files to the report, and compares every cell with the model.
+import ./leave/families { later }
+import ./leave/files
+import ./leave/model { Model }
+import ./leave/samples { example_plan, example_scheme }
+import ./leave/writing { WrittenFamily }
+
+fn report_from(scheme_json: Str, plan_json: Str) -> Text {
+  scheme = files.read_scheme(scheme_json)
+  plan = files.read_plan(plan_json, scheme)
+  render(scheme, plan, Overview(scheme, plan))
+}
+
+// Returns a section's lines, with a | for each run of spaces between two cells.
+fn shown(report: Str, position: Int) -> List<Text> {
+  lines = (report.split_text("\n\n").get(position) else panic("a section is missing")).lines()
+  lines.map(
+    line => line.split_text("  ").map(cell => cell.trim()).filter(cell => cell != "").join("|")
+  )
+}
+
+fn titled(title: Str, header: Str, rows: [Text]) -> List<Text> {
+  if rows.is_empty() { return ["{title}: none"] }
+  var lines: List<Text> = [title, header]
+  lines.extend(rows)
+  lines
+}
+
+fn in_days(eighths: Int) -> Text {
+  part = ["", "1/8", "1/4", "3/8", "1/2", "5/8", "3/4", "7/8"][eighths % 8]
+  if 0 < eighths < 8 { part } else { "{eighths / 8} {part}".trim() }
+}
+
+fn counted(count: Int, noun: Str) -> Text { "{count} {noun}{if count == 1 { "" } else { "s" }}" }
+
+fn expected_balance(scheme: Scheme, plan: Plan, expected: Model) -> List<Text> {
+  var rows = List<Text>()
+  for at, level in scheme.levels {
+    for owner in [some(0), some(1), none] {
+      name = if owner is some(who) { plan.parents[who].name } else { "either" }
+      entitlement = if owner is none { level.shared_days } else { level.reserved_days_each }
+      counts = [model.Fate.used_by(0), :used_by(1), :remaining, :expired].map(
+        fate => in_days(expected.count(at, owner, fate))
+      )
+      rows.push("{level.name}|{name}|{entitlement}|{counts.join("|")}")
+    }
+  }
+
+  rows.push("Taken together: {in_days(expected.together)} of {scheme.together.days}")
+  titled(
+    "Days at the end of {later(plan.born, expected.paid.size - 1)}",
+    "level|for|entitlement|Elin drew|Jonas drew|remaining|expired",
+    rows,
+  )
+}
+
+data Unpaid { date: Date, eighths: Int, whose: Text, why: Text }
+
+fn expected_refusals(scheme: Scheme, plan: Plan, expected: Model) -> List<Text> {
+  var unpaid = List<Unpaid>()
+  for at, reasons in expected.reasons {
+    date = later(plan.born, at)
+    for who, parent in plan.parents {
+      why = match reasons[who] else continue {
+        :no_days_left => "their own and the shared days are gone"
+        :no_days_together_left => "the days together are used up"
+        :too_old_for_together => "the child is too old for days together"
+      }
+
+      leave = model.leave_of(parent, date)
+      whose = "{parent.name}|{scheme.levels[leave.level].name}"
+      unpaid.push(Unpaid { date, eighths: leave.paid - expected.paid[at][who], whose, why })
+    }
+  }
+
+  var rows = List<Text>()
+  for day in unpaid {
+    alike = unpaid.filter(other => other.whose == day.whose and other.why == day.why)
+    if day != alike[0] { continue }
+    total = in_days(alike.sum(other => other.eighths))
+    rows.push("{day.whose}|{day.date}|{alike[alike.size - 1].date}|{total}|{day.why}")
+  }
+
+  titled("Planned days that won't be paid", "parent|level|first|last|days|why", rows)
+}
+
+fn expected_gaps(plan: Plan, expected: Model) -> List<Text> {
+  var rows = List<Text>()
+  for monday in later(plan.born, -6).through(plan.preschool).filter(date => date.weekday() == 1) {
+    var total = 0, uncovered = List<Text>()
+    for offset, name in ["mon", "tue", "wed", "thu", "fri", "sat", "sun"] {
+      gap = expected.gaps.first_where(each => each.date == later(monday, offset)) else continue
+      total += gap.amount
+      uncovered.push(if gap.amount == 8 { name } else { "{name} {in_days(gap.amount)}" })
+    }
+
+    if total > 0 {
+      rows.push("{monday}|{in_days(total)}|{uncovered.join(", ")}")
+    }
+  }
+
+  titled("Gaps in care before preschool on {plan.preschool}", "week of|days|uncovered", rows)
+}
+
+fn expected_expiries(scheme: Scheme, expected: Model) -> List<Text> {
+  var rows = List<Text>()
+  for expiry in expected.expiries {
+    when = "{expiry.cutoff.date}|{counted(expiry.cutoff.age_months, "month")}"
+    for at, loss in expiry.losses {
+      lost = [loss.reserved[0], loss.reserved[1], loss.shared].map(each => in_days(each)).join("|")
+      if lost != "0|0|0" { rows.push("{when}|{scheme.levels[at].name}|{lost}") }
+    }
+  }
+
+  titled(
+    "Days that expire unless more are drawn",
+    "draw before|age|level|for Elin|for Jonas|for either",
+    rows,
+  )
+}
+
+fn expected_notices(scheme: Scheme, plan: Plan) -> List<Text> {
+  rows = model.notices(scheme.notice, plan).map(notice => {
+    parent = plan.parents[notice.who]
+    ahead = match notice.ahead {
+      :months(count) => counted(count, "month")
+      :weeks(count) => counted(count, "week")
+      :days(count) => counted(count, "day")
+    }
+
+    "{notice.due}|{parent.name}|{parent.employer}|{ahead}|{notice.from}|{notice.to}"
+  })
+
+  titled("Employers to notify", "by|parent|employer|notice|away from|to", rows)
+}
+
+fn expected_income(scheme: Scheme, plan: Plan, expected: Model) -> List<Text> {
+  rows = expected.months(scheme, plan).map(month => {
+    [elin, jonas] = month.parents
+    cells = month.parents.map(own => "{in_days(own.drawn)}|{own.benefit}|{own.salary}")
+    "{month.month}|{cells.join("|")}|{elin.benefit + elin.salary + jonas.benefit + jonas.salary}"
+  })
+
+  titled(
+    "Monthly income, in kronor before tax",
+    "month|Elin: days|benefit|salary|Jonas: days|benefit|salary|total",
+    rows,
+  )
+}
+
+test "a random family's report says what the model does" (seed: u64) {
+  WrittenFamily { scheme, plan, scheme_json, plan_json } = WrittenFamily(seed)
+  (report, expected) = (report_from(scheme_json, plan_json), Model(scheme, plan))
+  expect report.split_text("\n\n").size == 6
+  expect shown(report, 0) == expected_balance(scheme, plan, expected)
+  expect shown(report, 1) == expected_refusals(scheme, plan, expected)
+  expect shown(report, 2) == expected_gaps(plan, expected)
+  expect shown(report, 3) == expected_expiries(scheme, expected)
+  expect shown(report, 4) == expected_notices(scheme, plan)
+  expect shown(report, 5) == expected_income(scheme, plan, expected)
+}
+
+// By the example's report, Elin draws 173 income days and 12 flat ones, and Jonas draws 142 1/2.
+test "reserved days expire in their own parent's column, even when no shared ones do" {
+  scheme = example_scheme
+    .replace(`"reserved_days_each": 90`, `"reserved_days_each": 200`)
+    .replace("210", "0")
+    .replace(`"age_months": 48, "keep_days": 96`, `"age_months": 18, "keep_days": 70`)
+  expect shown(report_from(scheme, example_plan), 3)[1..] == [
+    "draw before|age|level|for Elin|for Jonas|for either",
+    "2028-12-07|18 months|income|0|14 1/2|0",
+    "2028-12-07|18 months|flat|0|0|78",
+    "2039-06-07|12 years|income|27|43|0",
+  ]
+}
+
+test "a notice is shown in its own unit" {
+  scheme =
+    example_scheme.replace(`{"months": 2}`, `{"weeks": 2}`).replace(`{"months": 3}`, `{"days": 1}`)
+  expect shown(report_from(scheme, example_plan), 4)[2..4] == [
+    "2027-05-24|Elin|Klang Hörsel AB|2 weeks|2027-06-07|2028-01-28",
+    "2027-06-06|Jonas|Region Skåne|1 day|2027-06-07|2027-06-25",
+  ]
+}
+
+expect [1, 11, 12, 13, 24].map(months => age_text(months))
+  == ["1 month", "11 months", "1 year", "13 months", "2 years"]
