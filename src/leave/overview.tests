@@ -71,3 +71,46 @@ test "the notices match the model's" (seed: u64) {
   (scheme, plan) = random_family(seed)
   expect Overview(scheme, plan).notices == model.notices(scheme.notice, plan)
 }
+
+// The comparisons say nothing of a case that the families stop reaching.
+test "the random families reach the cases that the rules tell apart" {
+  var reached = Set<Text>()
+  for seed in 0..60 {
+    (scheme, plan) = random_family(u64(seed))
+    overview = Overview(scheme, plan)
+    for day in overview.timeline.days {
+      for own in day.parents {
+        if own.refusal is some(refusal) { reached.add(refusal.reason.name) }
+        if own.refusal is not none and own.paid > 0 { reached.add("paid in part") }
+      }
+    }
+
+    for expiry in overview.timeline.expiries {
+      for loss in expiry.losses {
+        if loss.shared > 0 or loss.reserved[0] == loss.reserved[1] { continue }
+        is_forecast = expiry.cutoff.date > plan.last_day()
+        reached.add(if is_forecast { "uneven forecast" } else { "uneven loss" })
+      }
+    }
+
+    if overview.gaps.any(gap => gap.amount < 8) { reached.add("partial gap") }
+    for notice in overview.notices {
+      if notice.ahead != scheme.notice.usual { reached.add("listed employer") }
+      if notice.ahead is :months(_) and notice.due.day < notice.from.day {
+        reached.add("short month")
+      }
+    }
+  }
+
+  expect reached.keys().sorted() == [
+    "listed employer",
+    "no_days_left",
+    "no_days_together_left",
+    "paid in part",
+    "partial gap",
+    "short month",
+    "too_old_for_together",
+    "uneven forecast",
+    "uneven loss",
+  ]
+}
