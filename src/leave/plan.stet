@@ -37,7 +37,17 @@ pub data PlannedDay {
   worked: Portion,    // The same, but nothing on a day off.
 }
 
+// How many weeks the date's Monday is after the anchor's Monday.
+pub spec fn Rota.weeks_since_first(self, date: Date) -> Int {
+  (time.days_between(@anchor, date) - date.weekday() + @anchor.weekday()) / 7
+}
+
 pub fn Rota.on(self, date: Date) -> T {
+  claim identical(
+    result,
+    @weeks[@weeks_since_first(date).floor_mod(@weeks.size)][date.weekday() - 1],
+  )
+
   days_since_monday = time.days_between(@anchor, date) + @anchor.weekday() - 1
   @weeks[days_since_monday.floor_div(7).floor_mod(@weeks.size)][date.weekday() - 1]
 }
@@ -53,6 +63,19 @@ pub fn Parent.day(self, date: Date) -> PlannedDay {
   claim result.worked <= result.salaried <= result.usual
   claim result.salaried + result.leave.paid + result.leave.unpaid <= 8
 
+  // The leave is that of the period that the date is in, and outside the periods there's none.
+  claim every period in @periods {
+    if period.from <= date <= period.to { result.leave == period.leave.on(date) }
+  }
+
+  claim result.leave == Leave {} or @periods.any(period => period.from <= date <= period.to)
+
+  // Work gives way only to fit the leave, or on a day off.
+  claim result.usual == @work.on(date)
+  claim result.salaried == result.usual
+    or result.salaried + result.leave.paid + result.leave.unpaid == 8
+  claim result.worked == if @days_off.has(date) { 0 } else { result.salaried }
+
   leave = @leave_on(date)
   usual = @work.on(date)
   salaried = min(usual, full_day - leave.paid - leave.unpaid)
@@ -62,6 +85,12 @@ pub fn Parent.day(self, date: Date) -> PlannedDay {
 // The day before preschool, or the end of the last period if that's later.
 pub fn Plan.last_day(self) -> Date {
   claim time.days_between(result, @preschool) <= 1
+  claim every parent in @parents {
+    every period in parent.periods { period.to <= result }
+  }
+
+  claim time.days_between(result, @preschool) == 1
+    or @parents.any(parent => parent.periods.any(period => period.to == result))
 
   var last = @preschool.plus_days(-1) else panic("the birth comes before preschool")
   for parent in @parents {
