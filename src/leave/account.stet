@@ -32,6 +32,10 @@ pub type Account {
 }
   claim @shared_used_by[0] + @shared_used_by[1] == @shared.used
 
+  // A parent's own days are drawn before any shared ones, and expire after all of those.
+  claim every who, own in @reserved { @shared_used_by[who] == 0 or own.used == own.entitlement }
+  claim every own in @reserved { own.expired == 0 or @shared.remaining == 0 }
+
 pub fn Account.new(reserved_each: Eighths, shared: Eighths) -> Account {
   Account { reserved: [Pot(reserved_each), Pot(reserved_each)], shared: Pot(shared) }
 }
@@ -47,7 +51,11 @@ pub fn Account.remaining(self) -> Eighths {
   @reserved[0].remaining + @reserved[1].remaining + @shared.remaining
 }
 
+pub spec fn Account.left_for(self, who: Who) -> Int { @reserved[who].remaining + @shared.remaining }
+
 pub fn Account.has_days_for(self, who: Who) -> Bool {
+  claim result == (@left_for(who) > 0)
+
   @reserved[who].remaining > 0 or @shared.remaining > 0
 }
 
@@ -55,6 +63,10 @@ pub spec fn Account.used_by(self, who: Who) -> Int { @reserved[who].used + @shar
 
 pub spec fn Account.entitlements(self) -> (Int, Int, Int) {
   (@reserved[0].entitlement, @reserved[1].entitlement, @shared.entitlement)
+}
+
+pub spec fn Account.expired(self) -> (Int, Int, Int) {
+  (@reserved[0].expired, @reserved[1].expired, @shared.expired)
 }
 
 // Draws as much of `wanted` as this parent has a right to, and returns how much that was. Their own

@@ -48,6 +48,7 @@ pub fn Ledger.draw(edit self, requests: [Request; 2], may_overlap: Bool) -> [Por
   require requests[0].level < @accounts.size and requests[1].level < @accounts.size
   claim result[0] <= requests[0].amount and result[1] <= requests[1].amount
   claim result[0] == requests[0].amount or not @accounts[requests[0].level].has_days_for(0)
+  claim result[0] == min(requests[0].amount, (old @accounts)[requests[0].level].left_for(0))
   claim if result[1] < requests[1].amount and @accounts[requests[1].level].has_days_for(1) {
     result[0] + result[1] >= full_day and (not may_overlap or @together == @together_limit)
   }
@@ -56,6 +57,7 @@ pub fn Ledger.draw(edit self, requests: [Request; 2], may_overlap: Bool) -> [Por
   claim @together == old @together + overlap(result[0], result[1])
   claim @unspent() == (old self).unspent() - result[0] - result[1]
   claim @has_limits_of(old self)
+  claim every level, account in @accounts { account.expired() == (old @accounts)[level].expired() }
   claim every level, account in @accounts {
     every who in 0..2 {
       account.used_by(who) - (old @accounts)[level].used_by(who)
@@ -75,6 +77,12 @@ pub fn Ledger.draw(edit self, requests: [Request; 2], may_overlap: Bool) -> [Por
 pub fn Ledger.keep_at_most(edit self, limit: Eighths) {
   claim @unspent() == min(limit, (old self).unspent())
   claim @has_limits_of(old self) and @has_draws_of(old self)
+
+  // A level keeps all that the earlier ones leave room for.
+  claim every level, account in old @accounts {
+    @accounts[level].unspent()
+      == min(account.unspent(), max(limit - unspent_in((old @accounts)[..level]), 0))
+  }
 
   var room = limit
   for done, edit account in @accounts {
