@@ -37,7 +37,24 @@ spec fn paid_since(start: Date, days: [Day]) -> Int {
   days.sum(day => if day.date >= start { day.paid() } else { 0 })
 }
 
+// All that was planned as paid is either paid or refused, at the level that it names.
+spec fn ParentDay.accounts_for(self, planned: PlannedDay) -> Bool {
+  @level == planned.leave.level
+    and if @refusal is some(refusal) {
+      refusal.amount > 0 and @paid + refusal.amount == planned.leave.paid
+    } else {
+      @paid == planned.leave.paid
+    }
+}
+
+pub spec fn ages_fit_calendar(scheme: Scheme, born: Date) -> Bool {
+  born.plus_months(scheme.together.before_age_months) is not none
+    and every deadline in scheme.deadlines { born.plus_months(deadline.age_months) is not none }
+}
+
 pub fn lay_out(scheme: Scheme, plan: Plan) -> Timeline {
+  claim succeeds == ages_fit_calendar(scheme, plan.born)
+
   // Every date is there, with the work that was planned for it.
   claim if succeeds {
     result.days.map(day => day.date) == plan.born.through(plan.last_day())
@@ -47,6 +64,14 @@ pub fn lay_out(scheme: Scheme, plan: Plan) -> Timeline {
     every day in result.days {
       every who in 0..2 {
         day.parents[who].worked == plan.parents[who].day(day.date).worked
+      }
+    }
+  }
+
+  claim if succeeds {
+    every day in result.days {
+      every who in 0..2 {
+        day.parents[who].accounts_for(plan.parents[who].day(day.date))
       }
     }
   }
@@ -109,6 +134,12 @@ pub fn lay_out(scheme: Scheme, plan: Plan) -> Timeline {
       }
     }
 
+    invariant every day in days {
+      every who in 0..2 {
+        day.parents[who].accounts_for(plan.parents[who].day(day.date))
+      }
+    }
+
     invariant ledger.has_limits_of(opening)
     invariant ledger.together == paid_together(days)
     invariant every at, account in ledger.accounts {
@@ -145,6 +176,8 @@ fn date_at_age(born: Date, months: Age) -> Date {
 }
 
 fn cutoffs_for(scheme: Scheme, born: Date) -> List<Cutoff> {
+  claim succeeds
+    == every deadline in scheme.deadlines { born.plus_months(deadline.age_months) is not none }
   claim if succeeds {
     every cutoff in result { time.days_between(born, cutoff.date) > 0 }
   }
