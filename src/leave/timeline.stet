@@ -1,8 +1,10 @@
 // Follows a plan one date at a time, drawing days from the ledger and letting them expire.
+part proofs/timeline
+
 import time { Date }
 import ./ledger { Ledger, Request }
 import ./plan { Plan, PlannedDay }
-import ./scheme { Age, Scheme }
+import ./scheme { Age, Deadline, Scheme }
 import ./units { Eighths, Portion, Who, full_day }
 
 pub data Timeline {
@@ -35,6 +37,39 @@ spec fn paid_together(days: [Day]) -> Int { days.sum(day => max(day.paid() - 8, 
 
 spec fn paid_since(start: Date, days: [Day]) -> Int {
   days.sum(day => if day.date >= start { day.paid() } else { 0 })
+}
+
+spec fn paid_before(end: Date, days: [Day]) -> Int {
+  days.sum(day => if day.date < end { day.paid() } else { 0 })
+}
+
+spec fn paid_in(days: [Day]) -> Int { days.sum(day => day.paid()) }
+spec fn Loss.total(self) -> Int { @reserved[0] + @reserved[1] + @shared }
+spec fn Expiry.total(self) -> Int { @losses.sum(loss => loss.total()) }
+spec fn lost_in(expiries: [Expiry]) -> Int { expiries.sum(expiry => expiry.total()) }
+
+spec fn entitlement_of(scheme: Scheme) -> Int {
+  scheme.levels.sum(level => (2 * level.reserved_days_each + level.shared_days) * 8)
+}
+
+spec fn Cutoff.stands_for(self, deadline: Deadline, born: Date) -> Bool {
+  @age_months == deadline.age_months
+    and born.plus_months(deadline.age_months) == @date
+    and @keep == deadline.keep_days * 8
+}
+
+// Each deadline takes just what the family has left on its date, beyond what it lets them keep.
+spec fn takes_the_excess(expiries: [Expiry], entitlement: Int, days: [Day]) -> Bool {
+  opaque
+  every at, expiry in expiries {
+    expiry.total() == max(
+      entitlement
+        - paid_before(expiry.cutoff.date, days)
+        - lost_in(expiries[..at])
+        - expiry.cutoff.keep,
+      0,
+    )
+  }
 }
 
 // All that was planned as paid is either paid or refused, at the level that it names.
@@ -121,10 +156,21 @@ pub fn lay_out(scheme: Scheme, plan: Plan) -> Timeline {
     }
   }
 
+  // The expiries are the scheme's deadlines, in order, and each takes no more than it has to.
+  claim if succeeds {
+    result.expiries.map(expiry => expiry.cutoff) == cutoffs_for(scheme, plan.born)
+  }
+
+  claim if succeeds {
+    takes_the_excess(result.expiries, entitlement_of(scheme), result.days)
+  }
+
   cutoffs = cutoffs_for(scheme, plan.born)
   together_ends = date_at_age(plan.born, scheme.together.before_age_months)
   var ledger = Ledger(scheme), days = List<Day>(), expiries = List<Expiry>()
   spec opening = ledger
+  spec entitlement = entitlement_of(scheme)
+  prove ledger.unspent() == entitlement
   dates = plan.born.through(plan.last_day())
   for done, date in dates {
     invariant days.map(day => day.date) == dates[..done]
@@ -159,12 +205,28 @@ pub fn lay_out(scheme: Scheme, plan: Plan) -> Timeline {
       }
     }
 
-    expiries.append(expire_on(date, edit ledger, cutoffs))
-    days.push(draw_day(edit ledger, plan, date, may_overlap: date < together_ends))
+    invariant expiries.size <= cutoffs.size
+    invariant every at, expiry in expiries { expiry.cutoff == cutoffs[at] }
+    invariant every at, cutoff in cutoffs {
+      (at < expiries.size) == (time.days_between(plan.born, cutoff.date) < done)
+    }
+
+    invariant ledger.unspent() == entitlement - paid_in(days) - lost_in(expiries)
+    invariant takes_the_excess(expiries, entitlement, days)
+
+    passed = expire_all(edit ledger, due_by(date, cutoffs[expiries.size..]))
+    prove every cutoff in cutoffs { cutoff.date != date or ledger.unspent() <= cutoff.keep }
+    proof excess_with_expiries(expiries, passed, entitlement, days)
+    expiries.append(passed)
+    day = draw_day(edit ledger, plan, date, may_overlap: date < together_ends)
+    proof excess_with_day(expiries, entitlement, days, day)
+    days.push(day)
   }
 
   var forecast = copy ledger
-  for cutoff in cutoffs[expiries.size..] { expiries.push(expire(edit forecast, cutoff)) }
+  later = expire_all(edit forecast, cutoffs[expiries.size..])
+  proof excess_with_expiries(expiries, later, entitlement, days)
+  expiries.append(later)
 
   Timeline { days, ledger, expiries }
 }
@@ -184,12 +246,17 @@ fn cutoffs_for(scheme: Scheme, born: Date) -> List<Cutoff> {
 
   claim if succeeds {
     every deadline in scheme.deadlines {
-      any cutoff in result {
-        born.plus_months(deadline.age_months) == cutoff.date
-          and cutoff.keep == deadline.keep_days * 8
-      }
+      any cutoff in result { cutoff.stands_for(deadline, born) }
     }
   }
+
+  claim if succeeds {
+    result.size == scheme.deadlines.size and every cutoff in result {
+      any deadline in scheme.deadlines { cutoff.stands_for(deadline, born) }
+    }
+  }
+
+  claim if succeeds { result.sorted((a, b) => a.date < b.date) }
 
   cutoffs = scheme.deadlines.map(deadline => Cutoff {
     date: date_at_age(born, deadline.age_months),
@@ -200,20 +267,41 @@ fn cutoffs_for(scheme: Scheme, born: Date) -> List<Cutoff> {
   cutoffs.sorted_by(cutoff => cutoff.date)
 }
 
-fn expire_on(date: Date, edit ledger: Ledger, cutoffs: [Cutoff]) -> List<Expiry> {
+// `cutoffs` are in order.
+fn due_by(date: Date, cutoffs: [Cutoff]) -> [Cutoff] {
+  cutoffs[..cutoffs.partition_point(cutoff => cutoff.date <= date)]
+}
+
+// `left` is what the family has before the first of them.
+spec fn takes_excess_of(expiries: [Expiry], left: Int) -> Bool {
+  every at, expiry in expiries {
+    expiry.total() == max(left - lost_in(expiries[..at]) - expiry.cutoff.keep, 0)
+  }
+}
+
+fn expire_all(edit ledger: Ledger, cutoffs: [Cutoff]) -> List<Expiry> {
   claim ledger.has_limits_of(old ledger) and ledger.has_draws_of(old ledger)
   claim ledger.unspent() <= (old ledger).unspent()
-  claim every cutoff in cutoffs { cutoff.date != date or ledger.unspent() <= cutoff.keep }
+  claim every cutoff in cutoffs { ledger.unspent() <= cutoff.keep }
+  claim result.size == cutoffs.size and every at, expiry in result { expiry.cutoff == cutoffs[at] }
+  claim ledger.unspent() == (old ledger).unspent() - lost_in(result)
+  claim takes_excess_of(result, (old ledger).unspent())
 
   var expiries = List<Expiry>()
-  for cutoff in cutoffs {
-    if cutoff.date == date { expiries.push(expire(edit ledger, cutoff)) }
+  for done, cutoff in cutoffs {
+    invariant expiries.size == done
+    invariant ledger.unspent() == (old ledger).unspent() - lost_in(expiries)
+    invariant takes_excess_of(expiries, (old ledger).unspent())
+
+    expiries.push(expire(edit ledger, cutoff))
   }
 
   expiries
 }
 
 fn expire(edit ledger: Ledger, cutoff: Cutoff) -> Expiry {
+  claim result.total() == (old ledger).unspent() - ledger.unspent()
+
   before = copy ledger.accounts
   ledger.keep_at_most(cutoff.keep)
   losses = List.filled_by(before.size, level => {
@@ -226,6 +314,10 @@ fn expire(edit ledger: Ledger, cutoff: Cutoff) -> Expiry {
       shared: now.shared.expired - was.shared.expired,
     }
   })
+
+  prove every level, loss in losses {
+    loss.total() == before[level].unspent() - ledger.accounts[level].unspent()
+  }
 
   Expiry { cutoff, losses }
 }
