@@ -4,7 +4,7 @@ part proofs/timeline
 import time { Date }
 import ./ledger { Ledger, Request }
 import ./plan { Plan, PlannedDay }
-import ./scheme { Age, Deadline, Scheme }
+import ./scheme { Age, Deadline, Level, Scheme }
 import ./units { Eighths, Portion, Who, full_day }
 
 pub data Timeline {
@@ -47,6 +47,102 @@ spec fn paid_in(days: [Day]) -> Int { days.sum(day => day.paid()) }
 spec fn Loss.total(self) -> Int { @reserved[0] + @reserved[1] + @shared }
 spec fn Expiry.total(self) -> Int { @losses.sum(loss => loss.total()) }
 spec fn lost_in(expiries: [Expiry]) -> Int { expiries.sum(expiry => expiry.total()) }
+
+spec fn reserved_lost(who: Who, level: Int, expiries: [Expiry]) -> Int {
+  expiries.sum(expiry => if expiry.losses.get(level) is some(loss) {
+    loss.reserved[who]
+  } else {
+    0
+  })
+}
+
+spec fn shared_lost(level: Int, expiries: [Expiry]) -> Int {
+  expiries.sum(expiry => expiry.losses.get(level)?.shared else 0)
+}
+
+spec fn days_through(last: Date, days: [Day]) -> [Day] { days.filter(day => day.date <= last) }
+
+spec fn expiries_through(last: Date, expiries: [Expiry]) -> [Expiry] {
+  expiries.filter(expiry => expiry.cutoff.date <= last)
+}
+
+// What the ledger counts as expired is what these deadlines took, pot by pot.
+spec fn has_lost(ledger: Ledger, expiries: [Expiry]) -> Bool {
+  every level, account in ledger.accounts {
+    account.expired()
+      == (
+        reserved_lost(0, level, expiries),
+        reserved_lost(1, level, expiries),
+        shared_lost(level, expiries),
+      )
+  }
+}
+
+// What a parent can still draw at a level: their own and the shared days, less what they were paid,
+// what the other parent was paid beyond their own days, and what has expired.
+spec fn left_for(who: Who, at: Int, level: Level, days: [Day], expiries: [Expiry]) -> Int {
+  (level.reserved_days_each + level.shared_days) * 8
+    - paid_to(who, at, days)
+    - max(paid_to(1 - who, at, days) - level.reserved_days_each * 8, 0)
+    - reserved_lost(who, at, expiries)
+    - shared_lost(at, expiries)
+}
+
+// Says whether a reason is true at the end of `day`, given all the days and expiries until then.
+spec fn is_true(
+  reason: Reason,
+  who: Who,
+  day: Day,
+  scheme: Scheme,
+  together_ends: Date,
+  days: [Day],
+  expiries: [Expiry],
+) -> Bool {
+  at = day.parents[who].level
+  level = scheme.levels.get(at) else return false
+  left = left_for(who, at, level, days, expiries)
+  is_crowded_out = who == 1 and left > 0 and day.paid() >= 8
+  match reason {
+    :no_days_left => left == 0
+    :too_old_for_together => is_crowded_out and day.date >= together_ends
+    :no_days_together_left => is_crowded_out
+      and day.date < together_ends
+      and paid_together(days) == scheme.together.days * 8
+  }
+}
+
+spec fn has_true_reasons(
+  day: Day,
+  scheme: Scheme,
+  together_ends: Date,
+  days: [Day],
+  expiries: [Expiry],
+) -> Bool {
+  opaque
+  every who in 0..2 {
+    if day.parents[who].refusal is some(refusal) {
+      is_true(refusal.reason, who, day, scheme, together_ends, days, expiries)
+    }
+  }
+}
+
+spec fn refuses_with_cause(
+  days: [Day],
+  expiries: [Expiry],
+  scheme: Scheme,
+  together_ends: Date,
+) -> Bool {
+  opaque
+  every day in days {
+    has_true_reasons(
+      day,
+      scheme,
+      together_ends,
+      days_through(day.date, days),
+      expiries_through(day.date, expiries),
+    )
+  }
+}
 
 spec fn entitlement_of(scheme: Scheme) -> Int {
   scheme.levels.sum(level => (2 * level.reserved_days_each + level.shared_days) * 8)
@@ -165,6 +261,16 @@ pub fn lay_out(scheme: Scheme, plan: Plan) -> Timeline {
     takes_the_excess(result.expiries, entitlement_of(scheme), result.days)
   }
 
+  // The balance counts as expired only what the deadlines within the plan took.
+  claim if succeeds {
+    has_lost(result.ledger, expiries_through(plan.last_day(), result.expiries))
+  }
+
+  // Leave is only refused for a reason that's true on its date.
+  claim if succeeds and plan.born.plus_months(scheme.together.before_age_months) is some(end) {
+    refuses_with_cause(result.days, result.expiries, scheme, end)
+  }
+
   cutoffs = cutoffs_for(scheme, plan.born)
   together_ends = date_at_age(plan.born, scheme.together.before_age_months)
   var ledger = Ledger(scheme), days = List<Day>(), expiries = List<Expiry>()
@@ -213,19 +319,29 @@ pub fn lay_out(scheme: Scheme, plan: Plan) -> Timeline {
 
     invariant ledger.unspent() == entitlement - paid_in(days) - lost_in(expiries)
     invariant takes_the_excess(expiries, entitlement, days)
+    invariant has_lost(ledger, expiries)
+    invariant refuses_with_cause(days, expiries, scheme, together_ends)
 
     passed = expire_all(edit ledger, due_by(date, cutoffs[expiries.size..]))
     prove every cutoff in cutoffs { cutoff.date != date or ledger.unspent() <= cutoff.keep }
     proof excess_with_expiries(expiries, passed, entitlement, days)
+    proof causes_with_expiries(days, expiries, passed, scheme, together_ends)
     expiries.append(passed)
+    prove has_lost(ledger, expiries)
     day = draw_day(edit ledger, plan, date, may_overlap: date < together_ends)
     proof excess_with_day(expiries, entitlement, days, day)
+    prove has_lost(ledger, expiries)
+    proof reasons_from_ledger(ledger, day, scheme, together_ends, days + [day], expiries)
+    proof causes_with_day(days, day, expiries, scheme, together_ends)
     days.push(day)
   }
 
   var forecast = copy ledger
   later = expire_all(edit forecast, cutoffs[expiries.size..])
   proof excess_with_expiries(expiries, later, entitlement, days)
+  proof causes_with_expiries(days, expiries, later, scheme, together_ends)
+  prove time.days_between(plan.born, plan.last_day()) == dates.size - 1
+  proof forecast_is_left_out(plan.last_day(), expiries, later)
   expiries.append(later)
 
   Timeline { days, ledger, expiries }
@@ -286,6 +402,14 @@ fn expire_all(edit ledger: Ledger, cutoffs: [Cutoff]) -> List<Expiry> {
   claim result.size == cutoffs.size and every at, expiry in result { expiry.cutoff == cutoffs[at] }
   claim ledger.unspent() == (old ledger).unspent() - lost_in(result)
   claim takes_excess_of(result, (old ledger).unspent())
+  claim every level, account in ledger.accounts {
+    every who in 0..2 {
+      account.reserved[who].expired
+        == (old ledger).accounts[level].reserved[who].expired + reserved_lost(who, level, result)
+    }
+      and account.shared.expired
+        == (old ledger).accounts[level].shared.expired + shared_lost(level, result)
+  }
 
   var expiries = List<Expiry>()
   for done, cutoff in cutoffs {
@@ -322,7 +446,25 @@ fn expire(edit ledger: Ledger, cutoff: Cutoff) -> Expiry {
   Expiry { cutoff, losses }
 }
 
+// `ledger` is as it stands after the day was drawn.
+spec fn Day.is_explained_by(self, ledger: Ledger, may_overlap: Bool) -> Bool {
+  every who, own in @parents {
+    if own.refusal is some(refusal) {
+      ledger.accounts.get(own.level) is some(account)
+        and (refusal.reason is :no_days_left) == (account.left_for(who) == 0)
+        and if refusal.reason is not :no_days_left {
+          who == 1
+            and @paid() >= 8
+            and (refusal.reason is :no_days_together_left) == may_overlap
+            and (not may_overlap or ledger.together == ledger.together_limit)
+        }
+    }
+  }
+}
+
 fn draw_day(edit ledger: Ledger, plan: Plan, date: Date, may_overlap: Bool) -> Day {
+  claim result.is_explained_by(ledger, may_overlap)
+
   first = plan.parents[0].day(date)
   second = plan.parents[1].day(date)
   paid = ledger.draw([request_for(first), request_for(second)], may_overlap)
