@@ -2,10 +2,10 @@
 import time { Date }
 import ./care { Gap }
 import ./income { Month }
-import ./notice { Notice }
+import ./notice { Notice, counted_back, is_away, is_in_time, period_for }
 import ./plan { Plan }
 import ./scheme { Scheme }
-import ./timeline { Timeline, lay_out }
+import ./timeline { Timeline, ages_fit_calendar, lay_out }
 
 pub data Overview {
   timeline: Timeline,
@@ -17,6 +17,45 @@ pub data Overview {
 // A plan that asks for more than the scheme gives is no failure: its days have refusals.
 pub fn Overview.new(scheme: Scheme, plan: Plan) -> Overview {
   require plan.fits_levels(scheme.levels.size)
+
+  // It only fails if an age limit or a notice falls outside the calendar.
+  claim if fails and ages_fit_calendar(scheme, plan.born) {
+    any parent in plan.parents {
+      any date: Date {
+        is_away(parent, date)
+          and counted_back(date, period_for(scheme.notice, parent.employer)) is none
+      }
+    }
+  }
+
+  // So all that's claimed of these two functions holds of the overview.
+  claim if succeeds { result.timeline == lay_out(scheme, plan) }
+  claim if succeeds { result.notices == notice.notices(scheme.notice, plan) }
+
+  // Whichever day a parent is away, a notice names it, and is due in time for their employer.
+  claim if succeeds {
+    every who, parent in plan.parents {
+      every date: Date {
+        if is_away(parent, date) {
+          any shown in result.notices {
+            shown.who == who
+              and shown.from <= date <= shown.to
+              and is_in_time(shown.due, period_for(scheme.notice, parent.employer), date)
+          }
+        }
+      }
+    }
+  }
+
+  // Each gap is real, and as long as the parents' work exceeds one day.
+  claim if succeeds {
+    every gap in result.gaps {
+      plan.born <= gap.date < plan.preschool
+        and gap.amount > 0
+        and gap.amount
+          == plan.parents[0].day(gap.date).worked + plan.parents[1].day(gap.date).worked - 8
+    }
+  }
 
   // No day is overlooked on which the parents work too much between them for one to be home.
   claim if succeeds {
