@@ -123,11 +123,6 @@ fn absence(parent: Parent, period: Period) -> (Date, Date)? {
   prove all_dates.sorted((a, b) => a < b)
   prove dates.sorted((a, b) => a < b)
   prove every date in dates { dates[0] <= date <= dates[dates.size - 1] }
-  prove every date: Date {
-    if period.from <= date <= period.to {
-      all_dates.get(time.days_between(period.from, date)) == date
-    }
-  }
 
   prove every date: Date {
     if period.from <= date <= period.to and is_away(parent, date) { dates.has(date) }

@@ -9,14 +9,6 @@ proof fn excess_with_expiries(earlier: [Expiry], later: [Expiry], entitlement: I
 
   require takes_excess_of(later, entitlement - paid_in(days) - lost_in(earlier))
   claim takes_the_excess(earlier + later, entitlement, days)
-
-  all = earlier + later
-  prove every expiry in later { paid_before(expiry.cutoff.date, days) == paid_in(days) }
-  prove every at in 0..earlier.size { all[..at] == earlier[..at] }
-  prove every at in 0..later.size { all[..earlier.size + at] == earlier + later[..at] }
-  prove every at in 0..later.size {
-    lost_in(all[..earlier.size + at]) == lost_in(earlier) + lost_in(later[..at])
-  }
 }
 
 proof fn excess_with_day(expiries: [Expiry], entitlement: Int, days: [Day], day: Day) {
@@ -38,10 +30,6 @@ proof fn causes_with_expiries(
   }
 
   claim refuses_with_cause(days, earlier + later, scheme, together_ends)
-
-  prove every day in days {
-    expiries_through(day.date, earlier + later) == expiries_through(day.date, earlier)
-  }
 }
 
 proof fn causes_with_day(
@@ -90,12 +78,6 @@ proof fn reasons_from_ledger(
   require ledger.together == paid_together(days)
     and ledger.together_limit == scheme.together.days * 8
   claim has_true_reasons(day, scheme, together_ends, days, expiries)
-
-  prove every at, level in scheme.levels {
-    every who in 0..2 {
-      ledger.accounts[at].left_for(who) == left_for(who, at, level, days, expiries)
-    }
-  }
 }
 
 proof fn forecast_is_left_out(last: Date, within: [Expiry], later: [Expiry]) {
