@@ -59,6 +59,8 @@ test "mistakes in a plan's dates are named" {
   expect plan_problem("2028-10-16", "2027-06-07") == "preschool has to begin after the birth"
   expect plan_problem(`"born": "2027-06-07"`, `"born": "2027-06-08"`)
     == "Elin: leave can't begin before the birth"
+  expect plan_problem(`"2028-01-31", "to": "2028-07-30"`, `"2027-06-01", "to": "2027-06-06"`)
+    == "Jonas: leave can't begin before the birth"
   expect plan_problem("2028-01-30", "2028-08-28")
     == "Elin: leave from 2028-08-28: it overlaps the leave from 2027-06-07"
   expect plan_problem("2028-01-30", "2027-06-06")
@@ -70,6 +72,8 @@ test "mistakes in a weekly plan are named" {
     == "Jonas: leave from 2028-01-31: thu-fri: paid and unpaid leave exceed one day"
   expect plan_problem("flat", "low")
     == `Elin: leave from 2028-08-28: mon-tue: the scheme has no level "low"`
+  expect plan_problem("flat", "Flat")
+    == `Elin: leave from 2028-08-28: mon-tue: the scheme has no level "Flat"`
   expect plan_problem("mon-tue", "mon-wed")
     == "Elin: leave from 2028-08-28: wed is named twice in one week"
   expect plan_problem("0.5", "0.8").contains("must be a whole number of eighths")
@@ -83,4 +87,10 @@ test "mistakes in a parent are named" {
   expect plan_problem(`[{"mon-fri": 1}]`, `[{}]`) == "Elin: work: a salary needs some working time"
   expect plan_problem(`"first_work_week": "2027-06-07",`, "")
     == "Jonas: work: several weeks need a first_work_week"
+  expect plan_problem(`[{"mon-fri": 1}]`, `[{"mon": 1}, {"tue": 1}, {"wed": 1}]`)
+    == "Elin: work: several weeks need a first_work_week"
+}
+
+test "a salary can be for working every other week" {
+  expect plan_problem(`{"mon-thu": 1}`, `{}`) == "nothing"
 }

@@ -14,6 +14,10 @@ test "the daily rate follows the salary, between the minimum and the ceiling" {
   expect daily_rate(Pay { percent: 100 }, 1_000_000_000_000) == 32_876_712_328.77
 }
 
+test "a daily rate's half öre is rounded up" {
+  expect daily_rate(Pay { percent: 50, yearly_ceiling: 365_003.65 }, 80_000) == 500.01
+}
+
 test "a month has the benefit for paid leave, and loses salary for all leave" {
   week = daily("2027-02-01", "2027-02-07", Leave { paid: 3, unpaid: 5 })
   saturday = daily("2027-02-13", "2027-02-13", Leave { paid: 8, level: 1 })

@@ -19,5 +19,5 @@ test "dates are one date or a run in order" {
 
 test "weekdays are names and runs, within one week" {
   expect read_weekdays("mon-wed, sun") == [Weekday.mon, :tue, :wed, :sun]
-  expect read_weekdays(each("", "sun-mon", "mon,", "monday", "mon-")) is none
+  expect read_weekdays(each("", "sun-mon", "tue-mon", "mon,", "monday", "mon-")) is none
 }

@@ -36,3 +36,12 @@ test "a plan runs until preschool, or until the last leave" {
   expect family([], []).last_day() == on("2027-02-28")
   expect family([], [summer]).last_day() == on("2027-07-31")
 }
+
+test "a plan fits a scheme only if that has every level that it names" {
+  first = daily("2027-02-01", "2027-02-07", Leave { paid: 8 })
+  var second = daily("2027-02-08", "2027-02-21", Leave { paid: 8 })
+  second.leave.weeks.push([Leave {}; 7])
+  second.leave.weeks[1][6].level = 2
+  plan = family([first], [first, second])
+  expect plan.fits_levels(3) and not plan.fits_levels(2)
+}
