@@ -14,6 +14,8 @@
 5. After an age deadline, we're never paid for more days than it let us keep.
 6. Every day before preschool when nobody is home with our child is shown to us.
 7. If I tell my employer by the date shown, I've given the full notice.
+8. Leave that I plan as paid is paid, unless I have no days left or a limit on days together stops it, and I'm told which.
+9. No day expires before its deadline, or if the deadline lets us keep it.
 
 ## Other rules
 - A parent's own reserved days are drawn before the shared ones. Shared days go to whoever takes them first.

@@ -45,17 +45,31 @@ pub fn uncovered_dates(scheme_json: Str, plan_json: Str) -> List<Text> {
 ```
 
 ## What's proved
-For every scheme and plan that gets an answer:
+The proofs are about the library, from a `Scheme` and a `Plan` to their `Overview`. It only fails if an age limit or a notice would fall outside the years 0 to 9999. For every scheme and plan that gets an answer:
+
+**Days**
 - Used, remaining and expired days are whole eighths, and add up to the scheme's entitlement, for each level's reserved and shared days. What a parent is counted as having used is what they were paid.
-- A parent's draw never touches the other's reserved days, and nobody is paid more than their own and the shared days.
+- A parent's draw never touches the other's reserved days, and nobody is paid more than their own and the shared days. Their own go first.
 - A parent's work and paid leave never exceed one full day.
 - Days together stay within the scheme's number and its age limit.
+- All leave that's planned as paid is paid or refused, and nothing else is paid. A refusal's reason is true when that day ends: the parent has no days left at that level, or they're listed second and a limit on days together stops them.
+
+**Deadlines**
 - From a deadline on, no more is paid than it lets the family keep.
-- The ledger pays less than it's asked for only when the parent has no days left at that level, or a limit on days together stops it.
-- Every date before preschool on which the parents' work adds up to more than one day is listed as a gap. Working out a parent's hours from their weekly plans is only tested.
-- Each notice is due a full notice period before the first day away that it names. Finding those days, and the employer's period, is only tested.
+- Every deadline is listed, in order, and takes just what the family has left on its date beyond what it may keep. No other days expire.
+- The ledger lets the last level expire first, and a level's shared days before its reserved ones. How a listed deadline's total is split among levels and parents is only tested.
+
+**Care and notices**
+- A parent's hours on a date are those of the week whose turn it is, less only what the leave needs, and none on a day off.
+- A date before preschool is listed as a gap just when the parents' work adds up to more than one day, and the gap is the excess.
+- Every day that leave takes a parent from work is within a notice of theirs, which is due at least their employer's period before that day. A notice begins and ends on such a day, is due just one period before it begins, and is listed by that date.
 
 ## What's only tested
-Income, which days expire and when, the reason given for an unpaid day, reading the files and the report's text. Tests use worked examples, damaged files, a plan that spans 9,999 years, and random families that are compared with a plain model.
+- Reading the files and writing the report, so all that lies between the library and the command's user.
+- Income.
+- That no gap or notice is listed twice, that gaps are in order, and that each period has a notice of its own.
+- That nothing panics. Sums and indexes that aren't proved safe are checked at run time.
+
+Random families are compared with a plain model, day by day, deadline by deadline and notice by notice. They're also written to files and read back, and every cell of their reports is compared with the model. Other tests use worked examples, damaged files and a plan that spans 9,999 years.
 
 If you build a `Scheme` or a `Plan` in code, its ranges, the order of its periods and its levels are checked at run time, and a wrong one panics. The JSON readers refuse those with a message.
