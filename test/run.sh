@@ -27,3 +27,12 @@ expect_text err 'no such file or folder'
 
 expect_exit 0 "$PROGRAM" --help
 expect_text out usage
+
+expect_exit 2 "$PROGRAM" "$examples/scheme.json"
+expect_text err PLAN
+
+# A report that couldn't be written must not look like one with no gaps.
+if [ -w /dev/full ]; then
+  expect_exit 3 sh -c '"$@" > /dev/full' sh "$PROGRAM" "$examples/scheme.json" "$examples/plan.json"
+  expect_text err 'the output is incomplete'
+fi
