@@ -1,5 +1,6 @@
-import ./plan { Leave }
+import ./plan { Leave, Rota }
 import ./samples { daily, family, on, small_scheme }
+import ./units { Portion }
 
 fn months_of(plan: Plan) -> List<Month> {
   by_month(small_scheme().levels, plan, timeline.lay_out(small_scheme(), plan).days)
@@ -37,4 +38,12 @@ test "leave that's refused pays nothing, and nor does a holiday during leave" {
 test "a month that the plan only touches has its whole salary" {
   months = months_of(family([], [], preschool: "2027-03-02"))
   expect months.map(month => month.total()) == [73_000, 73_000]
+}
+
+// She'd work from February 22 to March 28, and next from May 3.
+test "a month between two turns at sea has no salary, if leave took the turn before it" {
+  var plan = family([daily("2027-02-01", "2027-05-31", Leave { unpaid: 8 })], [])
+  weeks = List.filled_by(10, week => [Portion(if week < 5 { 8 } else { 0 }); 7])
+  plan.parents[0].work = Rota { anchor: on("2027-02-22"), weeks }
+  expect months_of(plan).map(month => month.parents[0].salary) == [0, 0, 0, 0]
 }
