@@ -1,3 +1,5 @@
+import random
+import ./families { later }
 import ./plan { Leave, Rota }
 import ./samples { daily, family, on, small_scheme }
 import ./units { Portion }
@@ -46,4 +48,23 @@ test "a month between two turns at sea has no salary, if leave took the turn bef
   weeks = List.filled_by(10, week => [Portion(if week < 5 { 8 } else { 0 }); 7])
   plan.parents[0].work = Rota { anchor: on("2027-02-22"), weeks }
   expect months_of(plan).map(month => month.parents[0].salary) == [0, 0, 0, 0]
+}
+
+// A pattern may be half a year long, with work in only one of its weeks.
+test "leave that always takes the same share of work takes that share of every salary" (
+  seed: u64,
+  taken: Portion,
+) {
+  var rng = random.new(seed)
+  var week: [Portion; 7] = [0; 7]
+  for _ in 0..=rng.below(7) { week[rng.below(7)] = 8 }
+  var weeks = List.filled(1 + rng.below(6), week)
+  weeks.grow_by(rng.below(21), [0; 7])
+
+  var plan = family([daily("2027-02-01", "2028-07-31", Leave { unpaid: taken })], [])
+  plan.parents[0].work = Rota { anchor: later(plan.born, rng.below(365)), weeks }
+
+  // After seven months, the leave has lasted for a whole turn of the pattern.
+  share = Kronor.units(3_650_000 / 8 * (8 - taken))
+  for month in months_of(plan)[7..] { expect month.parents[0].salary == share }
 }
