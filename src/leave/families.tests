@@ -122,5 +122,7 @@ pub fn random_family(seed: u64) -> (Scheme, Plan) {
   first.days_off.add_all(holidays)
   second.days_off.add_all(holidays)
   if rng.below(10) == 0 { second.work.weeks = [[0; 7]] }
-  (scheme, Plan { born, preschool: later(born, 1 + rng.below(100)), parents: [first, second] })
+  preschool = later(born, 1 + rng.below(100))
+  if rng.below(4) == 0 { first.work.weeks.grow_by(7, [0; 7]) }  // A whole month may have no work.
+  (scheme, Plan { born, preschool, parents: [first, second] })
 }

@@ -1,9 +1,9 @@
 // Works out each calendar month's salary and benefit, before tax.
-import time { YearMonth }
-import ./plan { Parent, Plan }
+import time { Date, YearMonth }
+import ./plan { Parent, Plan, Rota }
 import ./scheme { Level, Pay }
 import ./timeline { Day }
-import ./units { Amount, Eighths, Kronor, Who, full_day }
+import ./units { Amount, Eighths, Kronor, Portion, Who, full_day }
 
 pub data Month { month: YearMonth, parents: [Income; 2] }
 pub data Income { drawn: Eighths, benefit: Kronor, salary: Kronor }
@@ -45,13 +45,23 @@ pub fn daily_rate(pay: Pay, monthly_salary: Amount) -> Kronor {
   max(rate, pay.daily_minimum)
 }
 
-// The salary shrinks by the share of the month's working time that leave takes. It's for the whole
-// month, even if the plan begins or ends partway through.
+// The salary shrinks by the share that leave takes of the working time that earns it. It's for the
+// whole month, even if the plan begins or ends partway through.
 fn salary_in(month: YearMonth, parent: Parent) -> Kronor {
-  days = month.first_day().through(month.last_day()).map(date => parent.day(date))
+  days = dates_that_earn(month, parent.work).map(date => parent.day(date))
   usual = days.sum(day => Int(day.usual))
   salaried = days.sum(day => Int(day.salaried))
   salary: Kronor = parent.monthly_salary
-  if usual == 0 { return salary }
+  if usual == 0 { return salary }  // They have never had any work for leave to take.
   salary.mul_div(salaried, usual, :half_up) else panic("leave never adds to a salary")
+}
+
+// A month with no working time is time off that earlier work has earned, as at sea. So it follows
+// the whole turn of the pattern that leads up to it, as far back as the calendar goes.
+fn dates_that_earn(month: YearMonth, work: Rota<Portion>) -> List<Date> {
+  first = month.first_day()
+  own = first.through(month.last_day())
+  if own.any(date => work.on(date) > 0) { return own }
+  days_back = List.filled_by(7 * work.weeks.size, at => at + 1)
+  days_back.filter_map(count => first.plus_days(-count))
 }

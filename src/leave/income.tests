@@ -1,7 +1,7 @@
 import random
 import ./families { later }
 import ./plan { Leave, Rota }
-import ./samples { daily, family, on, small_scheme }
+import ./samples { daily, family, full_timer, on, small_scheme }
 import ./units { Portion }
 
 fn months_of(plan: Plan) -> List<Month> {
@@ -42,12 +42,29 @@ test "a month that the plan only touches has its whole salary" {
   expect months.map(month => month.total()) == [73_000, 73_000]
 }
 
-// She'd work from February 22 to March 28, and next from May 3.
-test "a month between two turns at sea has no salary, if leave took the turn before it" {
-  var plan = family([daily("2027-02-01", "2027-05-31", Leave { unpaid: 8 })], [])
+// Returns the salaries from February to May of a parent who works five weeks and then has five off.
+// One turn at sea is from February 22 to March 28, and the next begins on May 3.
+fn salaries_at_sea(leave_from: Str, leave_to: Str) -> List<Kronor> {
+  var plan = family([daily(leave_from, leave_to, Leave { unpaid: 8 })], [], preschool: "2027-06-01")
   weeks = List.filled_by(10, week => [Portion(if week < 5 { 8 } else { 0 }); 7])
   plan.parents[0].work = Rota { anchor: on("2027-02-22"), weeks }
-  expect months_of(plan).map(month => month.parents[0].salary) == [0, 0, 0, 0]
+  months_of(plan).map(month => month.parents[0].salary)
+}
+
+test "a month between two turns at sea has no salary, if leave took the turn before it" {
+  expect salaries_at_sea("2027-02-01", "2027-05-31") == [0, 0, 0, 0]
+}
+
+test "a month between two turns at sea has what the turn before it earned" {
+  expect salaries_at_sea("2027-03-29", "2027-05-31") == [36_500, 36_500, 36_500, 0]
+  expect salaries_at_sea("2027-03-22", "2027-03-28") == [36_500, 27_375, 29_200, 36_500]
+}
+
+test "the calendar may begin with a month off" {
+  var parent = full_timer([])
+  parent.work = Rota { anchor: on("0000-02-07"), weeks: [[8; 7]] }
+  parent.work.weeks.grow_by(9, [0; 7])
+  expect salary_in(on("0000-01-01").year_month(), parent) == 36_500
 }
 
 // A pattern may be half a year long, with work in only one of its weeks.

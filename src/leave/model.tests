@@ -137,6 +137,14 @@ fn Model.income(self, scheme: Scheme, plan: Plan, who: Int, month: YearMonth) ->
     kept += salaried(parent, date)
   }
 
+  if usual == 0 {
+    turn_began = later(month.first_day(), -7 * parent.work.weeks.size)
+    for date in turn_began.through(later(month.first_day(), -1)) {
+      usual += look_up(parent.work, date)
+      kept += salaried(parent, date)
+    }
+  }
+
   Income {
     drawn,
     benefit: Kronor.units(rounded(benefit, 8)),

@@ -93,6 +93,13 @@ test "the random families reach the cases that the rules tell apart" {
       }
     }
 
+    first = plan.parents[0]
+    for month in overview.months {
+      dates = month.month.first_day().through(month.month.last_day())
+      is_off = dates.all(date => first.work.on(date) == 0)
+      if is_off and month.parents[0].salary < first.monthly_salary { reached.add("lean month off") }
+    }
+
     if overview.gaps.any(gap => gap.amount < 8) { reached.add("partial gap") }
     for notice in overview.notices {
       if notice.ahead != scheme.notice.usual { reached.add("listed employer") }
@@ -103,6 +110,7 @@ test "the random families reach the cases that the rules tell apart" {
   }
 
   expect reached.keys().sorted() == [
+    "lean month off",
     "listed employer",
     "no_days_left",
     "no_days_together_left",
