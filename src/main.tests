@@ -39,6 +39,11 @@ test "a plan that asks for too much is shown what won't be paid, and why" {
     .contains("Jonas   income  2028-09-13  2028-10-04     2  the child is too old")
 }
 
+test "an employer's name that was pasted with a no-break space gets that employer's notice" {
+  plan = example_plan.replace("Region Skåne", "Region\u{a0}Skåne")
+  expect report_on(example_scheme, plan).replace("\u{a0}", " ") == example_report
+}
+
 test "a name can't put control characters in the report" {
   expect not report_on(example_scheme, example_plan.replace("Elin", `\u001b[2J`)).has(27)
 }
