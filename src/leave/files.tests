@@ -1,3 +1,5 @@
+import random { Rng }
+import ./notice { period_for }
 import ./samples { example_plan, example_scheme, on }
 import ./writing { WrittenFamily }
 
@@ -93,4 +95,50 @@ test "mistakes in a parent are named" {
 
 test "a salary can be for working every other week" {
   expect plan_problem(`{"mon-thu": 1}`, `{}`) == "nothing"
+}
+
+const separators: List<Text> = [
+  "",
+  " ",
+  "  ",
+  "\u{a0}",
+  "\u{202f}",
+  "\u{200b}",
+  "\u{ad}",
+  "-",
+  "–",
+  "'",
+  "’",
+  "´",
+  ".",
+  " & ",
+]
+
+// Types a name with any capitals, either form of its accents, and anything between its words.
+fn typed(edit rng: Rng, name: Str) -> Text {
+  var text = separators[rng.below(separators.size)]
+  for word in name.words() {
+    cased = if rng.below(2) == 0 { unicode.upper(word) } else { unicode.lower(word) }
+    text.add(if rng.below(2) == 0 { unicode.nfd(cased) } else { cased })
+    text.add(separators[rng.below(separators.size)])
+  }
+
+  text
+}
+
+test "an employer is known by the letters and digits of its name, however it's typed" (seed: u64) {
+  var rng = random.new(seed)
+  names: List<Text> = ["Region Skåne", "Region Skäne", "Region", "L Oréal", "TV 3", "TV 4"]
+  for listed in names {
+    for own in names {
+      (by_office, by_parent) = (typed(edit rng, listed), typed(edit rng, own))
+      rules = read_scheme(example_scheme.replace("Region Skåne", by_office)).notice
+      expect period_for(rules, by_parent) == :months(if own == listed { 3 } else { 2 })
+
+      // If a scheme listed it twice, one of its periods would be passed over.
+      both = "{by_parent}\": \{\"days\": 1}, \"{by_office}"
+      expect scheme_problem("Region Skåne", both)
+        == if own == listed { "employer \"{by_office}\" is named twice" } else { "nothing" }
+    }
+  }
 }
