@@ -29,7 +29,7 @@
 - Each period that takes working time has its own notice, counted from its first day away. A holiday inside a period counts as a day away.
 - Notices are listed with the earliest due first. On one date, those of the parent who's listed first come first.
 - Leave on a holiday or a day off is drawn, and costs salary, as on any other day.
-- An employer is matched by name, whatever its capitals. A level's name has to match exactly.
+- An employer is matched by the letters and digits of its name, whatever its capitals, spaces and punctuation. Accents count. A level's name has to match exactly.
 - A month's salary shrinks by the share of its working time that leave takes. A month with no working time follows the whole turn of the work pattern that leads up to it. The plan's first and last months are counted whole.
 - The daily rate, and each month's benefit and salary, are rounded half up to the öre.
 - These are refused: periods of one parent that overlap, a weekday that's named twice in a week, two parents, levels or employers with one name, and a salary with no working time.

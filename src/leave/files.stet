@@ -5,7 +5,7 @@ import time { Date }
 import unicode
 import ./notation { Dates, Fraction, read_weekdays }
 import ./plan { Leave, Parent, Period, Periods, Plan, Rota }
-import ./scheme { Level, Scheme }
+import ./scheme { Level, Scheme, employer_key }
 import ./units { Amount, Portion, full_day }
 
 // Says what's wrong with a file, and where.
@@ -40,15 +40,15 @@ data WrittenLeave {
 
 pub fn read_scheme(text: Str) -> Scheme {
   scheme = decode<Scheme>(text)
-  refuse_repeats("level", scheme.levels.map(level => level.name))
-  refuse_repeats("employer", scheme.notice.employers.keys())
+  refuse_repeats("level", scheme.levels.map(level => level.name), unicode.name_key)
+  refuse_repeats("employer", scheme.notice.employers.keys(), employer_key)
   scheme
 }
 
 pub fn read_plan(text: Str, scheme: Scheme) -> Plan {
   written = decode<WrittenPlan>(text)
   if written.preschool <= written.born { fail invalid("preschool has to begin after the birth") }
-  refuse_repeats("parent", written.parents.map(parent => parent.name))
+  refuse_repeats("parent", written.parents.map(parent => parent.name), unicode.name_key)
   parents = written.parents.map(parent => {
     read_parent(parent, written, scheme.levels) catch e { fail e.inside(parent.name) }
   })
@@ -143,10 +143,10 @@ fn read_weeks<W: Owned, T: Plain>(
   })
 }
 
-fn refuse_repeats(kind: Str, names: [Text]) {
+fn refuse_repeats(kind: Str, names: [Text], key_of: fn(Str) -> Text) {
   var seen = Set<Text>()
   for name in names {
-    if not seen.add(unicode.name_key(name)) { fail invalid("{kind} \"{name}\" is named twice") }
+    if not seen.add(key_of(name)) { fail invalid("{kind} \"{name}\" is named twice") }
   }
 }
 

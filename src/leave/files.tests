@@ -137,8 +137,14 @@ test "an employer is known by the letters and digits of its name, however it's t
 
       // If a scheme listed it twice, one of its periods would be passed over.
       both = "{by_parent}\": \{\"days\": 1}, \"{by_office}"
-      expect scheme_problem("Region Skåne", both)
-        == if own == listed { "employer \"{by_office}\" is named twice" } else { "nothing" }
+      problem = scheme_problem("Region Skåne", both)
+      if by_parent == by_office {
+        expect problem == `line 13: "notice.employers.*, line 13": appears twice`
+      } else if own == listed {
+        expect problem == "employer \"{by_office}\" is named twice"
+      } else {
+        expect problem == "nothing"
+      }
     }
   }
 }

@@ -1,8 +1,7 @@
 // Works out when each employer has to be told.
 import time { Date }
-import unicode
 import ./plan { Parent, Period, Plan }
-import ./scheme { NoticePeriod, NoticeRules }
+import ./scheme { NoticePeriod, NoticeRules, employer_key }
 import ./timeline { OutsideCalendar }
 import ./units { Who }
 
@@ -90,17 +89,16 @@ pub fn notices(rules: NoticeRules, plan: Plan) -> List<Notice> {
   found.sorted_by(notice => notice.due)
 }
 
-// The office and the parents may not write an employer's name with the same capitals.
 pub fn period_for(rules: NoticeRules, employer: Str) -> NoticePeriod {
-  spec key = unicode.name_key(employer)
-  claim if any name, _ in rules.employers { unicode.name_key(name) == key } {
-    any name, period in rules.employers { unicode.name_key(name) == key and result == period }
+  spec key = employer_key(employer)
+  claim if any name, _ in rules.employers { employer_key(name) == key } {
+    any name, period in rules.employers { employer_key(name) == key and result == period }
   } else {
     result == rules.usual
   }
 
   for name, period in rules.employers {
-    if unicode.name_key(name) == unicode.name_key(employer) { return period }
+    if employer_key(name) == employer_key(employer) { return period }
   }
 
   rules.usual

@@ -1,5 +1,6 @@
 // What the personnel office supplies.
 import json { Json }
+import unicode
 import ./units { Amount }
 
 // The limit is more than two parents could draw in the calendar's 10,000 years.
@@ -34,3 +35,13 @@ pub data Deadline { age_months: Age, keep_days: WholeDays }
 // How long before leave an employer has to be told. One that isn't listed gets the usual notice.
 pub data NoticeRules { usual: NoticePeriod, employers: Map<Text, NoticePeriod> = Map() }
 pub type NoticePeriod = months(Size) | weeks(Size) | days(Size)
+
+// Two names are one employer's if they have the same key. The office and the parents each type or
+// paste the name, so its capitals, spaces, punctuation and invisible characters may differ.
+pub fn employer_key(name: Str) -> Text {
+  words = unicode.split_where(name, char => {
+    char.is_space() or unicode.is_punctuation_or_symbol(char) or unicode.is_default_ignorable(char)
+  })
+
+  unicode.name_key(words.join(""))
+}
