@@ -90,6 +90,12 @@ pub fn lay_out(scheme: Scheme, plan: Plan) -> Timeline {
     every day in result.days { day.date < end or day.paid() <= 8 }
   }
 
+  // The ledger's count of days together is what the days paid, out of the scheme's number.
+  claim if succeeds {
+    result.ledger.together == paid_together(result.days)
+      and result.ledger.together_limit == scheme.together.days * 8
+  }
+
   // From a deadline on, no more is paid than it lets the family keep.
   claim if succeeds {
     every deadline in scheme.deadlines {
