@@ -16,7 +16,7 @@ The personnel office writes this. [examples/scheme.json](examples/scheme.json) r
 | a level's `pay` | A day pays `percent` of 1/365 of twelve months' salary, counted up to `yearly_ceiling`, and at least `daily_minimum`. Each is optional. |
 | `together` | Both parents can be paid at once for this many `days`, while the child is younger than `before_age_months`. |
 | `deadlines` | When the child is `age_months` old, all but `keep_days` of the family's days expire. |
-| `notice` | The `usual` notice, and that of any `employers` who differ, in `months`, `weeks` or `days`. |
+| `notice` | The `usual` notice, and that of any `employers` who differ, in `months`, `weeks` or `days`. A parent who misspells a listed employer gets the usual notice, with no warning. |
 
 ## The plan
 The parents write this, as in [examples/plan.json](examples/plan.json). It has the dates `born` and `preschool`, any `holidays` that both have off, and two `parents`:
@@ -51,7 +51,7 @@ The proofs are about the library, from a `Scheme` and a `Plan` to their `Overvie
 - Used, remaining and expired days are whole eighths, and add up to the scheme's entitlement, for each level's reserved and shared days. What a parent is counted as having used is what they were paid.
 - A parent's draw never touches the other's reserved days, and nobody is paid more than their own and the shared days. Their own go first.
 - A parent's work and paid leave never exceed one full day.
-- Days together stay within the scheme's number and its age limit.
+- The days together are what the two are paid beyond one full day on a date. They stay within the scheme's number and its age limit.
 - All leave that's planned as paid is paid or refused, and nothing else is paid. A refusal's reason is true when that day ends: the parent has no days left at that level, or they're listed second and a limit on days together stops them.
 
 **Deadlines**
@@ -62,11 +62,12 @@ The proofs are about the library, from a `Scheme` and a `Plan` to their `Overvie
 **Care and notices**
 - A parent's hours on a date are those of the week whose turn it is, less only what the leave needs, and none on a day off.
 - A date before preschool is listed as a gap just when the parents' work adds up to more than one day, and the gap is the excess.
-- Every day that leave takes a parent from work is within a notice of theirs, which is due at least their employer's period before that day. A notice begins and ends on such a day, is due just one period before it begins, and is listed by that date.
+- Every day that leave takes a parent from work is within a notice of theirs, which is due at least their employer's period before that day. That includes a holiday on which they'd usually work. Recognizing the employer's name is only tested.
+- A notice begins and ends on such a day, is due just one period before it begins, and is listed by that date.
 
 ## What's only tested
 - Reading the files and writing the report, so all that lies between the library and the command's user.
-- Income.
+- Each month's income, and its count of days drawn.
 - That no gap or notice is listed twice, that gaps are in order, and that each period has a notice of its own.
 - That nothing panics. Sums and indexes that aren't proved safe are checked at run time.
 
