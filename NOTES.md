@@ -1,15 +1,8 @@
 # Notes
 
 ## Open questions
-- **Can the parents stagger their hours?** Plans have no clock times, so we assume that they can. Two half days of work leave no gap in care, and two half days of paid leave aren't taken together. Only what exceeds one full day between them counts as either. So two parents who both work mornings are shown no gaps. Clock times in the plan would show them.
-- **Is a weekend that both parents work a gap?** The spec says "uncovered weekdays". We list such a day too, since the child is just as alone.
-- **Which days go when a deadline lets only some be kept?** The scheme's last level goes first. Within a level the shared days go first, and then the reserved days of whoever has more left. That takes no account of the plan: if 96 days may be kept, 90 can be reserved for a parent who plans none, while the other's later leave goes unpaid. We could keep the planned days first.
-- **Does the office need more of Sweden's rules?** A scheme has only what the spec lists. It can't say that some fractions aren't paid, that one level must be drawn first, that days together can't be reserved days, that a paid weekend needs leave next to it, or that leave may start before the birth.
 - **Should an employer that isn't listed be pointed out?** It gets the usual notice, so "Region Skane" or a blank name gets two months where "Region Skåne" has three. The report could mark the usual notice, or the scheme could have to list every employer.
-- **How does payroll treat long turns on and off?** A month with no working time gets the share of salary that the turn before it earned, and in a month with one working day, that day's leave costs the whole salary. We could deduct a fixed amount for each day instead.
 - **Should vacation inside a period of leave replace the leave?** It doesn't, so a July that's in both draws 22 days and has no salary. Parents have to split the period.
-- **Is a part-timer's leave a part of a full day, or of their own hours?** Of a full day. Someone who works half days and takes half a day is still shown at work, with their whole salary, the benefit and no notice.
-- **Will other projects use the library?** Only this project's modules can import it. For `stet add` it would have to become a package, with the command in a subfolder.
 
 ## Rules that must always hold
 1. Our days are counted in whole eighths, and those used, remaining and expired add up to our entitlement.
@@ -23,6 +16,11 @@
 9. No day expires before its deadline, or if the deadline lets us keep it.
 
 ## Other rules
+- Parents are assumed to stagger their hours. Only what exceeds one full day between them is a gap in care, or is taken together.
+- A weekend day that both parents work is a gap.
+- Leave is a part of a full day, also for a part-timer. Someone who works half days and takes half a day is still at work, with their whole salary, the benefit and no notice.
+- A scheme has no more of Sweden's rules than SPEC.md lists.
+- A deadline takes the scheme's last level first. Within a level the shared days go first, and then the reserved days of whoever has more left. That holds whatever is planned, since one parent's plan shouldn't cost the other their reserved days.
 - A parent's own reserved days are drawn before the shared ones. Shared days go to whoever takes them first.
 - When both can't be paid on one date, the parent who's listed first is paid first.
 - A day is paid in part if only a part is left. A level that runs out never falls back on another.
@@ -39,3 +37,4 @@
 - The daily rate, and each month's benefit and salary, are rounded half up to the öre.
 - These are refused: periods of one parent that overlap, a weekday that's named twice in a week, two parents, levels or employers with one name, and a salary with no working time.
 - Dates are in the years 0 to 9999, a count of days is at most 10 million, and an amount is at most a trillion kronor.
+- The library isn't a package, so only this project's modules can import it.

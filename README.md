@@ -8,7 +8,7 @@ A library, with a small command, that lays two parents' leave over their work ca
 That prints [examples/report.txt](examples/report.txt). The exit code is 0 for a report, even one with gaps, 1 for a mistake in a file, 2 for a wrong command line or an unreadable file, and 3 for lost output.
 
 ## The scheme
-The personnel office writes this. [examples/scheme.json](examples/scheme.json) resembles Sweden's, but its figures are only an illustration, and [NOTES.md](NOTES.md) lists the rules that a scheme can't express.
+The personnel office writes this. [examples/scheme.json](examples/scheme.json) resembles Sweden's, but its figures are only an illustration.
 
 | Field | Meaning |
 |-|-|
@@ -29,6 +29,11 @@ The parents write this, as in [examples/plan.json](examples/plan.json). It has t
 | `leave` | Periods, each with `from`, `to` (included) and `weeks`, such as `[{"mon-wed,fri": {"paid": "3/4", "unpaid": "1/4"}}]`. Several weeks take turns, from the week of `from`. A day is drawn from the first level unless it names a `level`. |
 
 Every fraction is a whole number of eighths of a full working day. A parent works whatever of their usual hours fits beside `paid` and `unpaid`, so to stay home all day, make those add up to 1. To stretch the days, move time from `paid` to `unpaid`, and see what it does to the income.
+
+## Limits
+- Plans have no clock times, and parents are assumed to stagger their hours. So two who both work mornings are shown no gap.
+- A deadline takes days in a fixed order, which [NOTES.md](NOTES.md) gives, whatever is planned. So it can keep the reserved days of a parent who plans none, while the other's later leave goes unpaid.
+- A scheme has only the rules above. It can't say that some fractions aren't paid, that one level must be drawn first, that days together can't be reserved days, that a paid weekend needs leave next to it, or that leave may start before the birth.
 
 ## The library
 It's in src/leave/, and uses no files or clock. Build a `Scheme` and a `Plan` yourself, or read them from JSON, and ask for their `Overview`. Its amounts of time are in eighths. From a module in src/:
