@@ -119,8 +119,8 @@ pub fn random_family(seed: u64) -> (Scheme, Plan) {
   var first = random_parent(edit rng, "Elin", born, scheme.levels.size)
   var second = random_parent(edit rng, "Jonas", born, scheme.levels.size)
   holidays = random_dates(edit rng, born)
-  first.days_off.add_all(holidays)
-  second.days_off.add_all(holidays)
+  first.holidays = holidays
+  second.holidays = holidays
   if rng.below(10) == 0 { second.work.weeks = [[0; 7]] }
   preschool = later(born, 1 + rng.below(100))
   if rng.below(4) == 0 { first.work.weeks.grow_by(7, [0; 7]) }  // A whole month may have no work.

@@ -61,19 +61,21 @@ fn read_parent(written: WrittenParent, family: WrittenPlan, levels: [Level]) -> 
     fail invalid("leave can't begin before the birth")
   }
 
-  var days_off = Set<Date>()
-  for dates in family.holidays + written.days_off {
-    days_off.extend(dates.first.through(dates.last))
-  }
-
   Parent {
     name: written.name,
     employer: written.employer,
     monthly_salary: written.monthly_salary,
     work: read_work(written, family.born) catch e { fail e.inside("work") },
-    days_off,
+    holidays: read_dates(family.holidays),
+    days_off: read_dates(written.days_off),
     periods: read_periods(written.leave, levels),
   }
+}
+
+fn read_dates(runs: [Dates]) -> Set<Date> {
+  var dates = Set<Date>()
+  for run in runs { dates.extend(run.first.through(run.last)) }
+  dates
 }
 
 fn read_work(written: WrittenParent, born: Date) -> Rota<Portion> {

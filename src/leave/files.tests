@@ -23,7 +23,8 @@ test "the example is read into eighths" {
   expect jonas.day(on("2028-02-03")).leave == Leave { paid: 6, unpaid: 2 }
   expect elin.day(on("2028-08-29")).leave == Leave { paid: 8, level: 1 }
   expect elin.days_off.has(on("2028-08-25")) and not jonas.days_off.has(on("2028-08-25"))
-  expect elin.days_off.has(on("2027-12-25")) and jonas.days_off.has(on("2027-12-25"))
+  expect elin.holidays.has(on("2027-12-25")) and jonas.holidays.has(on("2027-12-25"))
+  expect not elin.days_off.has(on("2027-12-25")) and not elin.holidays.has(on("2028-08-25"))
 }
 
 test "a random family reads back from its files" (seed: u64) {

@@ -33,7 +33,7 @@ test "a month has the benefit for paid leave, and loses salary for all leave" {
 
 test "leave that's refused pays nothing, and nor does a holiday during leave" {
   var plan = family([daily("2027-02-01", "2027-02-28", Leave { paid: 8 })], [])
-  plan.parents[0].days_off.add(on("2027-02-24"))
+  plan.parents[0].holidays.add(on("2027-02-24"))
   expect months_of(plan)[0].parents[0] == Income { drawn: 56, benefit: 6518.40, salary: 0 }
 }
 

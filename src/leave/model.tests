@@ -73,7 +73,9 @@ fn Model.live(edit self, scheme: Scheme, plan: Plan, date: Date) {
       }
     }
 
-    if not parent.days_off.has(date) { worked[who] = salaried(parent, date) }
+    if not parent.holidays.has(date) and not parent.days_off.has(date) {
+      worked[who] = salaried(parent, date)
+    }
   }
 
   @paid.push(paid)

@@ -12,7 +12,8 @@ pub data Parent {
   employer: Text,
   monthly_salary: Amount,
   work: Rota<Portion>,
-  days_off: Set<Date> = Set(),  // Public holidays and vacation: at home, and on salary.
+  holidays: Set<Date> = Set(),  // At home, and on salary except for any leave.
+  days_off: Set<Date> = Set(),  // Their own vacation.
   periods: Periods = [],
 }
 
@@ -34,7 +35,7 @@ pub data PlannedDay {
   leave: Leave,
   usual: Portion,     // What their work pattern has.
   salaried: Portion,  // What the leave leaves of that.
-  worked: Portion,    // The same, but nothing on a day off.
+  worked: Portion,    // The same, but nothing on a holiday or on vacation.
 }
 
 // How many weeks the date's Monday is after the anchor's Monday.
@@ -70,16 +71,18 @@ pub fn Parent.day(self, date: Date) -> PlannedDay {
 
   claim result.leave == Leave {} or @periods.any(period => period.from <= date <= period.to)
 
-  // Work gives way only to fit the leave, or on a day off.
+  // Work gives way only to fit the leave, or on a holiday or vacation.
   claim result.usual == @work.on(date)
   claim result.salaried == result.usual
     or result.salaried + result.leave.paid + result.leave.unpaid == 8
-  claim result.worked == if @days_off.has(date) { 0 } else { result.salaried }
+  claim result.worked
+    == if @holidays.has(date) or @days_off.has(date) { 0 } else { result.salaried }
 
   leave = @leave_on(date)
   usual = @work.on(date)
   salaried = min(usual, full_day - leave.paid - leave.unpaid)
-  PlannedDay { leave, usual, salaried, worked: if @days_off.has(date) { 0 } else { salaried } }
+  is_home = @holidays.has(date) or @days_off.has(date)
+  PlannedDay { leave, usual, salaried, worked: if is_home { 0 } else { salaried } }
 }
 
 // The day before preschool, or the end of the last period if that's later.

@@ -25,10 +25,12 @@ test "leave fills a part-timer's free hours before it takes any work away" {
   expect parent.day(on("2027-02-02")).worked == 4
 }
 
-test "a day off is salaried but not worked" {
+test "a holiday or a day off is salaried but not worked" {
   var parent = full_timer([])
-  parent.days_off.add(on("2027-03-26"))
-  expect parent.day(on("2027-03-26")) is PlannedDay { salaried: 8, worked: 0, .. }
+  parent.days_off.add(on("2027-03-25"))
+  parent.holidays.add(on("2027-03-26"))
+  expect parent.day(on(each("2027-03-25", "2027-03-26")))
+    is PlannedDay { salaried: 8, worked: 0, .. }
 }
 
 test "a plan runs until preschool, or until the last leave" {

@@ -83,27 +83,15 @@ fn notice_period_text(ahead: NoticePeriod) -> Text {
 }
 
 fn plan_text(edit rng: Rng, plan: Plan, levels: [Level]) -> Text {
-  holidays = plan.parents[0].days_off.intersection(plan.parents[1].days_off)
   object([
     ("born", quoted("{plan.born}")),
     ("preschool", quoted("{plan.preschool}")),
-    ("holidays", dates_text(holidays)),
-    (
-      "parents",
-      array(plan.parents.map(parent => {
-        parent_text(edit rng, parent, plan.born, holidays, levels)
-      })),
-    ),
+    ("holidays", dates_text(plan.parents[0].holidays)),
+    ("parents", array(plan.parents.map(each => parent_text(edit rng, each, plan.born, levels)))),
   ])
 }
 
-fn parent_text(
-  edit rng: Rng,
-  parent: Parent,
-  born: Date,
-  holidays: Set<Date>,
-  levels: [Level],
-) -> Text {
+fn parent_text(edit rng: Rng, parent: Parent, born: Date, levels: [Level]) -> Text {
   work = parent.work.weeks.map(week => week_text(week, 0, part => fraction_text(edit rng, part)))
   needs_no_date = work.size == 1 and parent.work.anchor == born
   var periods = parent.periods.map(period => period_text(edit rng, period, levels))
@@ -114,7 +102,7 @@ fn parent_text(
     ("monthly_salary", "{parent.monthly_salary}"),
     ("work", array(work)),
     ("first_work_week", if needs_no_date { "" } else { quoted("{parent.work.anchor}") }),
-    ("days_off", dates_text(parent.days_off.difference(holidays))),
+    ("days_off", dates_text(parent.days_off)),
     ("leave", if periods.is_empty() { "" } else { array(periods) }),
   ])
 }
