@@ -183,5 +183,11 @@ test "a notice is shown in its own unit" {
   ]
 }
 
+test "a July of vacation in the middle of leave draws no days, and has its whole salary" {
+  plan = example_plan.replace(`34500,`, `34500, "days_off": ["2028-07-03..2028-07-30"],`)
+  july = shown(report_from(example_scheme, plan), 5).filter(row => row.starts_with("2028-07"))
+  expect july == ["2028-07|0|0.00|41000.00|0|0.00|34500.00|75500.00"]
+}
+
 expect [1, 11, 12, 13, 24].map(months => age_text(months))
   == ["1 month", "11 months", "1 year", "13 months", "2 years"]
