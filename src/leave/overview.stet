@@ -47,6 +47,25 @@ pub fn Overview.new(scheme: Scheme, plan: Plan) -> Overview {
     }
   }
 
+  // A parent on vacation is at home, and nothing is drawn or refused for them.
+  claim if succeeds {
+    every day in result.timeline.days {
+      every who, own in day.parents {
+        if plan.parents[who].days_off.has(day.date) {
+          own.worked == 0 and own.paid == 0 and own.refusal is none
+        }
+      }
+    }
+  }
+
+  // No notice begins or ends on its parent's vacation.
+  claim if succeeds {
+    every shown in result.notices {
+      not plan.parents[shown.who].days_off.has(shown.from)
+        and not plan.parents[shown.who].days_off.has(shown.to)
+    }
+  }
+
   // Each gap is real, and as long as the parents' work exceeds one day.
   claim if succeeds {
     every gap in result.gaps {

@@ -1,6 +1,8 @@
 // Compares the library with the model, on random families.
-import ./families { random_family }
+import random
+import ./families { later, random_family }
 import ./model { Model }
+import ./plan { Leave, Period }
 
 test "the days, the gaps and the balance match the model's" (seed: u64) {
   (scheme, plan) = random_family(seed)
@@ -70,6 +72,38 @@ test "every day away from work is in one notice, which is due in time" (seed: u6
 test "the notices match the model's" (seed: u64) {
   (scheme, plan) = random_family(seed)
   expect Overview(scheme, plan).notices == model.notices(scheme.notice, plan)
+}
+
+// What parents would get by cutting their periods around it, so this doesn't rest on the model.
+test "vacation is time at home with no leave, and never lowers a month's salary" (seed: u64) {
+  (scheme, without) = random_family(seed)
+  var plan = copy without, rng = random.new(seed)
+  for edit parent in plan.parents {
+    first = later(without.born, rng.below(90) - 10)
+    parent.days_off.extend(first.through(later(first, rng.below(45))))
+  }
+
+  var cut = copy plan
+  for edit parent in cut.parents {
+    vacation = replace(edit parent.days_off, Set())
+    parent.holidays.add_all(vacation)
+    parent.periods = parent.periods.flat_map(period => period.from.through(period.to).map(date => {
+      var single = Period { from: date, to: date, leave: period.leave }
+      if vacation.has(date) { single.leave.weeks = [[Leave {}; 7]] }
+      single
+    }))
+  }
+
+  (overview, expected) = (Overview(scheme, plan), Overview(scheme, cut))
+  expect overview.months == expected.months
+  expect overview.timeline == expected.timeline
+  expect overview.gaps == expected.gaps
+
+  before = Overview(scheme, without)
+  expect overview.timeline.days.size == before.timeline.days.size
+  for at, month in overview.months {
+    for who, own in month.parents { expect own.salary >= before.months[at].parents[who].salary }
+  }
 }
 
 // The comparisons say nothing of a case that the families stop reaching.

@@ -64,6 +64,9 @@ pub fn Parent.day(self, date: Date) -> PlannedDay {
   claim result.worked <= result.salaried <= result.usual
   claim result.salaried + result.leave.paid + result.leave.unpaid <= 8
 
+  // Vacation costs neither leave nor salary.
+  claim if @days_off.has(date) { result.leave == Leave {} and result.salaried == result.usual }
+
   // The leave is that of the period that the date is in, and outside the periods there's none.
   claim every period in @periods {
     if period.from <= date <= period.to { result.leave == period.leave.on(date) }
