@@ -2,7 +2,6 @@
 
 ## Open questions
 - **Should an employer that isn't listed be pointed out?** It gets the usual notice, so "Region Skane" or a blank name gets two months where "Region Skåne" has three. The report could mark the usual notice, or the scheme could have to list every employer.
-- **Should vacation inside a period of leave replace the leave?** It doesn't, so a July that's in both draws 22 days and has no salary. Parents have to split the period.
 
 ## Rules that must always hold
 1. Our days are counted in whole eighths, and those used, remaining and expired add up to our entitlement.
@@ -12,8 +11,9 @@
 5. After an age deadline, we're never paid for more days than it let us keep.
 6. Every day before preschool when nobody is home with our child is shown to us.
 7. If I tell my employer by the date shown, I've given the full notice.
-8. Leave that I plan as paid is paid, unless I have no days left or a limit on days together stops it, and I'm told which.
+8. Leave that I plan as paid, outside my vacation, is paid, unless I have no days left or a limit on days together stops it, and I'm told which.
 9. No day expires before its deadline, or if the deadline lets us keep it.
+10. My vacation never costs me a day of leave or any salary.
 
 ## Other rules
 - Parents are assumed to stagger their hours. Only what exceeds one full day between them is a gap in care, or is taken together.
@@ -29,9 +29,8 @@
 - A child reaches an age on the same day of the month, or on the last day of a shorter month. A deadline applies before anything is drawn on that date.
 - Deadlines at the same age apply in the scheme's order, and each shows what it takes.
 - A notice's months are counted back in the same way, and its date isn't moved off a weekend.
-- Each period that takes working time has its own notice, counted from its first day away. A holiday inside a period counts as a day away.
+- Each period that takes working time has its own notice, counted from its first day away. A holiday inside a period counts as a day away. Vacation doesn't, but it doesn't split a notice either.
 - Notices are listed with the earliest due first. On one date, those of the parent who's listed first come first.
-- Leave on a holiday or a day off is drawn, and costs salary, as on any other day.
 - An employer is matched by the letters and digits of its name, whatever its capitals, spaces and punctuation. Accents count. A level's name has to match exactly.
 - A month's salary shrinks by the share of its working time that leave takes. A month with no working time follows the whole turn of the work pattern that leads up to it. The plan's first and last months are counted whole.
 - The daily rate, and each month's benefit and salary, are rounded half up to the öre.

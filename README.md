@@ -30,6 +30,8 @@ The parents write this, as in [examples/plan.json](examples/plan.json). It has t
 
 Every fraction is a whole number of eighths of a full working day. A parent works whatever of their usual hours fits beside `paid` and `unpaid`, so to stay home all day, make those add up to 1. To stretch the days, move time from `paid` to `unpaid`, and see what it does to the income.
 
+Vacation stretches them too. On a date in their own `days_off`, even at a weekend, a parent is at home on their salary and has no leave, whatever a period says. The period's weeks keep taking turns, and it gets no longer. Leave on one of the `holidays` is drawn, and costs salary, as on any other day. A date that's in both lists is vacation.
+
 ## Limits
 - Plans have no clock times, and parents are assumed to stagger their hours. So two who both work mornings are shown no gap.
 - A deadline takes days in a fixed order, which [NOTES.md](NOTES.md) gives, whatever is planned. So it can keep the reserved days of a parent who plans none, while the other's later leave goes unpaid.

@@ -189,5 +189,99 @@ test "a July of vacation in the middle of leave draws no days, and has its whole
   expect july == ["2028-07|0|0.00|41000.00|0|0.00|34500.00|75500.00"]
 }
 
+// Three weeks of June 2027, when a day of leave pays 800 kronor and costs 2,000 in salary.
+data June {
+  days: Str = `"reserved_days_each": 10, "shared_days": 20`,
+  together: Int = 5,
+  employers: Str = `{}`,
+  holidays: Str = "",
+  elin: Worker,
+  jonas: Worker = Worker {},
+}
+
+data Worker { employer: Str = "Klang", days_off: Str = "", leave: Text = "" }
+
+fn paid_weekdays(from: Str, to: Str, more_weeks: Str = "") -> Text {
+  """
+    \{"from": "{from}", "to": "{to}", "weeks": [\{"mon-fri": \{"paid": 1}}{more_weeks}]}
+    """
+}
+
+fn Worker.written(self, name: Str) -> Text {
+  """
+    \{"name": "{name}", "employer": "{@employer}", "monthly_salary": 44000,
+      "work": [\{"mon-fri": 1}], "days_off": [{@days_off}], "leave": [{@leave}]}
+    """
+}
+
+fn June.report(self) -> Text {
+  scheme = """
+    \{"levels": [\{"name": "income", {@days}, "pay": \{"daily_minimum": 800}}],
+      "together": \{"days": {@together}, "before_age_months": 15}, "deadlines": [],
+      "notice": \{"usual": \{"months": 2}, "employers": {@employers}}}
+    """
+  plan = """
+    \{"born": "2027-06-07", "preschool": "2027-06-28", "holidays": [{@holidays}],
+      "parents": [{@elin.written("Elin")}, {@jonas.written("Jonas")}]}
+    """
+  report_from(scheme, plan)
+}
+
+test "a week of vacation has no leave, even at its weekend, and doesn't split the notice" {
+  leave = paid_weekdays("2027-06-07", "2027-06-27", `, {"mon-sun": {"paid": 0.5, "unpaid": 0.5}}`)
+  report = June { elin: Worker { days_off: `"2027-06-14..2027-06-20"`, leave } }.report()
+  expect shown(report, 0)[0] == "Days at the end of 2027-06-27"
+  expect shown(report, 2) == ["Gaps in care before preschool on 2027-06-28: none"]
+  expect shown(report, 4)[2..] == ["2027-04-07|Elin|Klang|2 months|2027-06-07|2027-06-25"]
+  expect shown(report, 5)[2..] == ["2027-06|10|8000.00|24000.00|0|0.00|44000.00|76000.00"]
+}
+
+test "no notice begins or ends on vacation, and a period that's all vacation has none" {
+  elin = Worker {
+    days_off: `"2027-06-07..2027-06-09", "2027-06-25"`,
+    leave: paid_weekdays("2027-06-07", "2027-06-27"),
+  }
+
+  jonas = Worker {
+    days_off: `"2027-06-14..2027-06-18"`,
+    leave: paid_weekdays("2027-06-14", "2027-06-18"),
+  }
+
+  report = June { elin, jonas }.report()
+  expect shown(report, 0)[5] == "Taken together: 0 of 5"
+  expect shown(report, 4)[2..] == ["2027-04-10|Elin|Klang|2 months|2027-06-10|2027-06-24"]
+  expect shown(report, 5)[2..] == ["2027-06|11|8800.00|22000.00|0|0.00|44000.00|74800.00"]
+}
+
+test "leave on a holiday is drawn and costs salary, unless the date is vacation too" {
+  elin = Worker {
+    days_off: `"2027-06-24..2027-06-25"`,
+    leave: paid_weekdays("2027-06-07", "2027-06-27"),
+  }
+
+  report = June { holidays: `"2027-06-07", "2027-06-25"`, elin }.report()
+  expect shown(report, 4)[2..] == ["2027-04-07|Elin|Klang|2 months|2027-06-07|2027-06-23"]
+  expect shown(report, 5)[2..] == ["2027-06|13|10400.00|18000.00|0|0.00|44000.00|72400.00"]
+}
+
+test "vacation is neither refused nor taken together" {
+  elin = Worker {
+    days_off: `"2027-06-07..2027-06-09", "2027-06-24..2027-06-25"`,
+    leave: paid_weekdays("2027-06-07", "2027-06-27"),
+  }
+
+  jonas = Worker { employer: "Verket", leave: paid_weekdays("2027-06-07", "2027-06-13") }
+  days = `"reserved_days_each": 8, "shared_days": 0`
+  report = June { days, together: 3, elin, jonas }.report()
+  expect shown(report, 0)[5] == "Taken together: 2 of 3"
+  expect shown(report, 1)[2..]
+    == ["Elin|income|2027-06-22|2027-06-23|2|their own and the shared days are gone"]
+  expect shown(report, 4)[2..] == [
+    "2027-04-07|Jonas|Verket|2 months|2027-06-07|2027-06-11",
+    "2027-04-10|Elin|Klang|2 months|2027-06-10|2027-06-23",
+  ]
+  expect shown(report, 5)[2..] == ["2027-06|8|6400.00|24000.00|5|4000.00|34000.00|68400.00"]
+}
+
 expect [1, 11, 12, 13, 24].map(months => age_text(months))
   == ["1 month", "11 months", "1 year", "13 months", "2 years"]

@@ -219,7 +219,7 @@ pub fn look_up<T: Plain>(rota: Rota<T>, date: Date) -> T {
 
 pub fn leave_of(parent: Parent, date: Date) -> Leave {
   period = parent.periods.first_where(each => each.from <= date <= each.to) else return Leave {}
-  look_up(period.leave, date)
+  if parent.days_off.has(date) { Leave {} } else { look_up(period.leave, date) }
 }
 
 pub fn salaried(parent: Parent, date: Date) -> Int {

@@ -134,6 +134,15 @@ test "the random families reach the cases that the rules tell apart" {
       if is_off and month.parents[0].salary < first.monthly_salary { reached.add("lean month off") }
     }
 
+    for period in first.periods {
+      for date in period.from.through(period.to).filter(each => period.leave.on(each).paid > 0) {
+        if first.days_off.has(date) { reached.add("vacation in leave") }
+        if first.holidays.has(date) and not first.days_off.has(date) {
+          reached.add("holiday in leave")
+        }
+      }
+    }
+
     if overview.gaps.any(gap => gap.amount < 8) { reached.add("partial gap") }
     for notice in overview.notices {
       if notice.ahead != scheme.notice.usual { reached.add("listed employer") }
@@ -144,6 +153,7 @@ test "the random families reach the cases that the rules tell apart" {
   }
 
   expect reached.keys().sorted() == [
+    "holiday in leave",
     "lean month off",
     "listed employer",
     "no_days_left",
@@ -154,5 +164,6 @@ test "the random families reach the cases that the rules tell apart" {
     "too_old_for_together",
     "uneven forecast",
     "uneven loss",
+    "vacation in leave",
   ]
 }

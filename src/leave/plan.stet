@@ -13,7 +13,7 @@ pub data Parent {
   monthly_salary: Amount,
   work: Rota<Portion>,
   holidays: Set<Date> = Set(),  // At home, and on salary except for any leave.
-  days_off: Set<Date> = Set(),  // Their own vacation.
+  days_off: Set<Date> = Set(),  // Vacation: at home, on salary, and with no leave.
   periods: Periods = [],
 }
 
@@ -54,6 +54,7 @@ pub fn Rota.on(self, date: Date) -> T {
 }
 
 fn Parent.leave_on(self, date: Date) -> Leave {
+  if @days_off.has(date) { return Leave {} }
   next = @periods.get(@periods.partition_point(period => period.to < date))
   if next is some(period) and period.from <= date { period.leave.on(date) } else { Leave {} }
 }
@@ -67,9 +68,11 @@ pub fn Parent.day(self, date: Date) -> PlannedDay {
   // Vacation costs neither leave nor salary.
   claim if @days_off.has(date) { result.leave == Leave {} and result.salaried == result.usual }
 
-  // The leave is that of the period that the date is in, and outside the periods there's none.
+  // Any other date has the leave of the period that it's in, and outside the periods there's none.
   claim every period in @periods {
-    if period.from <= date <= period.to { result.leave == period.leave.on(date) }
+    if period.from <= date <= period.to and not @days_off.has(date) {
+      result.leave == period.leave.on(date)
+    }
   }
 
   claim result.leave == Leave {} or @periods.any(period => period.from <= date <= period.to)

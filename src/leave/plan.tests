@@ -33,6 +33,15 @@ test "a holiday or a day off is salaried but not worked" {
     is PlannedDay { salaried: 8, worked: 0, .. }
 }
 
+test "a period's weeks keep taking turns through a vacation, and it gets no longer" {
+  var period = daily("2027-02-01", "2027-02-28", Leave { paid: 8 })
+  period.leave.weeks.push([Leave { paid: 4 }; 7])
+  var parent = full_timer([period])
+  parent.days_off.extend(on("2027-02-08").through(on("2027-02-14")))
+  mondays = on("2027-02-01").through(on("2027-03-01")).filter(date => date.weekday() == 1)
+  expect mondays.map(date => Int(parent.day(date).leave.paid)) == [8, 0, 8, 4, 0]
+}
+
 test "a plan runs until preschool, or until the last leave" {
   summer = daily("2027-07-01", "2027-07-31", Leave { paid: 8 })
   expect family([], []).last_day() == on("2027-02-28")
