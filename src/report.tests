@@ -283,5 +283,13 @@ test "vacation is neither refused nor taken together" {
   expect shown(report, 5)[2..] == ["2027-06|8|6400.00|24000.00|5|4000.00|34000.00|68400.00"]
 }
 
+test "a misspelled or blank employer keeps the usual date, and is pointed out" {
+  employer = each("Region Skane", "")
+  notices = shown(report_from(example_scheme, example_plan.replace("Region Skåne", employer)), 4)
+  expect notices[3].starts_with("2027-04-07|Jonas|")
+  expect notices.last()
+    == "Jonas gets the usual notice: the scheme lists \"Region Skåne\", but not \"{employer}\"."
+}
+
 expect [1, 11, 12, 13, 24].map(months => age_text(months))
   == ["1 month", "11 months", "1 year", "13 months", "2 years"]
