@@ -120,7 +120,8 @@ fn expected_expiries(scheme: Scheme, expected: Model) -> List<Text> {
 }
 
 fn expected_notices(scheme: Scheme, plan: Plan) -> List<Text> {
-  rows = model.notices(scheme.notice, plan).map(notice => {
+  notices = model.notices(scheme.notice, plan)
+  var rows = notices.map(notice => {
     parent = plan.parents[notice.who]
     ahead = match notice.ahead {
       :months(count) => counted(count, "month")
@@ -130,6 +131,15 @@ fn expected_notices(scheme: Scheme, plan: Plan) -> List<Text> {
 
     "{notice.due}|{parent.name}|{parent.employer}|{ahead}|{notice.from}|{notice.to}"
   })
+
+  listed = scheme.notice.employers.keys()
+  for who, parent in plan.parents {
+    if listed.is_empty() or notices.all(notice => notice.who != who) { continue }
+    if listed.any(name => unicode.upper(name) == unicode.upper(parent.employer)) { continue }
+    var line = "{parent.name} gets the usual notice: the scheme lists "
+    for name in listed { line.add("\"{name}\", ") }
+    rows.push("{line}but not \"{parent.employer}\".")
+  }
 
   titled("Employers to notify", "by|parent|employer|notice|away from|to", rows)
 }
@@ -289,6 +299,21 @@ test "a misspelled or blank employer keeps the usual date, and is pointed out" {
   expect notices[3].starts_with("2027-04-07|Jonas|")
   expect notices.last()
     == "Jonas gets the usual notice: the scheme lists \"Region Skåne\", but not \"{employer}\"."
+}
+
+test "however an employer is mistyped, its parent gets either the right date or a warning" (
+  kept_start: u8,
+  typo: Text,
+  kept_end: u8,
+) {
+  (scheme, name) = (files.read_scheme(example_scheme), "Region Skåne")
+  var plan = files.read_plan(example_plan, scheme)
+  plan.parents[1].employer =
+    "{name.first_bytes(kept_start % 14)}{typo}{name.last_bytes(kept_end % 14)}"
+  notices = shown(render(scheme, plan, Overview(scheme, plan)), 4)
+  is_in_time = notices[2].starts_with("2027-03-07|Jonas|")
+  warnings = notices.count(line => line.starts_with("Jonas gets the usual notice"))
+  expect warnings == if is_in_time { 0 } else { 1 }
 }
 
 expect [1, 11, 12, 13, 24].map(months => age_text(months))
