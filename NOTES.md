@@ -1,7 +1,7 @@
 # Notes
 
 ## Open questions
-- **Should an employer that isn't listed be pointed out?** It gets the usual notice, so "Region Skane" or a blank name gets two months where "Region Skåne" has three. The report could mark the usual notice, or the scheme could have to list every employer.
+None.
 
 ## Rules that must always hold
 1. Our days are counted in whole eighths, and those used, remaining and expired add up to our entitlement.
@@ -14,6 +14,7 @@
 8. Leave that I plan as paid, outside my vacation, is paid, unless I have no days left or a limit on days together stops it, and I'm told which.
 9. No day expires before its deadline, or if the deadline lets us keep it.
 10. My vacation never costs me a day of leave or any salary.
+11. If the scheme lists employers and doesn't know mine, I'm told so wherever I'm given a date to notify them.
 
 ## Other rules
 - Parents are assumed to stagger their hours. Only what exceeds one full day between them is a gap in care, or is taken together.

@@ -16,7 +16,7 @@ The personnel office writes this. [examples/scheme.json](examples/scheme.json) r
 | a level's `pay` | A day pays `percent` of 1/365 of twelve months' salary, counted up to `yearly_ceiling`, and at least `daily_minimum`. Each is optional. |
 | `together` | Both parents can be paid at once for this many `days`, while the child is younger than `before_age_months`. |
 | `deadlines` | When the child is `age_months` old, all but `keep_days` of the family's days expire. |
-| `notice` | The `usual` notice, and that of any `employers` who differ, in `months`, `weeks` or `days`. A parent who misspells a listed employer gets the usual notice, with no warning. |
+| `notice` | The `usual` notice, and that of any `employers` who differ, in `months`, `weeks` or `days`. An employer that isn't listed, or is misspelled, gets the usual notice. If the scheme lists any, the report says so under the notices. |
 
 ## The plan
 The parents write this, as in [examples/plan.json](examples/plan.json). It has the dates `born` and `preschool`, any `holidays` that both have off, and two `parents`:
@@ -38,7 +38,7 @@ Vacation stretches them too. On a date in their own `days_off`, even at a weeken
 - A scheme has only the rules above. It can't say that some fractions aren't paid, that one level must be drawn first, that days together can't be reserved days, that a paid weekend needs leave next to it, or that leave may start before the birth.
 
 ## The library
-It's in src/leave/, and uses no files or clock. Build a `Scheme` and a `Plan` yourself, or read them from JSON, and ask for their `Overview`. Its amounts of time are in eighths. From a module in src/:
+It's in src/leave/, and uses no files or clock. Build a `Scheme` and a `Plan` yourself, or read them from JSON, and ask for their `Overview`. Its amounts of time are in eighths. If you show a notice's date, pass on what its `is_employer_listed` says. From a module in src/:
 
 ```stet
 import ./leave/files

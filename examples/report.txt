@@ -27,6 +27,7 @@ by          parent  employer         notice    away from   to
 2027-10-31  Jonas   Region Skåne     3 months  2028-01-31  2028-07-27
 2028-05-30  Jonas   Region Skåne     3 months  2028-08-30  2028-10-13
 2028-06-28  Elin    Klang Hörsel AB  2 months  2028-08-28  2028-10-04
+Elin gets the usual notice: the scheme lists "Region Skåne", but not "Klang Hörsel AB".
 
 Monthly income, in kronor before tax
 month    Elin: days   benefit    salary  Jonas: days   benefit    salary     total

@@ -7,8 +7,8 @@ import ./leave/income { Month }
 import ./leave/notation { Weekday }
 import ./leave/notice { Notice }
 import ./leave/overview { Overview }
-import ./leave/plan { Plan }
-import ./leave/scheme { NoticePeriod, Scheme }
+import ./leave/plan { Parent, Plan }
+import ./leave/scheme { NoticePeriod, NoticeRules, Scheme }
 import ./leave/timeline { Day, Expiry, Reason, Timeline }
 import ./leave/units { Eighths, Who, days_text, full_day }
 
@@ -20,7 +20,7 @@ pub fn render(scheme: Scheme, plan: Plan, overview: Overview) -> Text {
     refusals_section(scheme, plan, overview.timeline.days),
     gaps_section(plan.preschool, overview.gaps),
     expiries_section(scheme, plan, overview.timeline.expiries),
-    notices_section(plan, overview.notices),
+    notices_section(scheme.notice, plan, overview.notices),
     income_section(plan, overview.months),
   ]
 
@@ -164,13 +164,29 @@ fn age_text(months: Int) -> Text {
   }
 }
 
-fn notices_section(plan: Plan, notices: [Notice]) -> Text {
-  section(
+fn notices_section(rules: NoticeRules, plan: Plan, notices: [Notice]) -> Text {
+  var text = section(
     "Employers to notify",
     ["by", "parent", "employer", "notice", "away from", "to"],
     [],
     notices.map(notice => notice_row(plan, notice)),
   )
+
+  if rules.employers.is_empty() { return text }
+  for who, parent in plan.parents {
+    if notices.any(notice => notice.who == who and not notice.is_employer_listed) {
+      text.add(unlisted_warning(rules, parent))
+    }
+  }
+
+  text
+}
+
+// The line is a table of one cell, so that its names are made harmless as they are in the others.
+fn unlisted_warning(rules: NoticeRules, parent: Parent) -> Text {
+  listed = rules.employers.map((name, _) => "\"{name}\"").join(", ")
+  why = "the scheme lists {listed}, but not \"{parent.employer}\""
+  unicode.format_table([["{parent.name} gets the usual notice: {why}."]], [])
 }
 
 fn notice_row(plan: Plan, notice: Notice) -> Row {

@@ -134,8 +134,8 @@ fn expected_notices(scheme: Scheme, plan: Plan) -> List<Text> {
 
   listed = scheme.notice.employers.keys()
   for who, parent in plan.parents {
-    if listed.is_empty() or notices.all(notice => notice.who != who) { continue }
-    if listed.any(name => unicode.upper(name) == unicode.upper(parent.employer)) { continue }
+    own = notices.first_where(notice => notice.who == who) else continue
+    if listed.is_empty() or own.is_employer_listed { continue }
     var line = "{parent.name} gets the usual notice: the scheme lists "
     for name in listed { line.add("\"{name}\", ") }
     rows.push("{line}but not \"{parent.employer}\".")
@@ -314,6 +314,58 @@ test "however an employer is mistyped, its parent gets either the right date or 
   is_in_time = notices[2].starts_with("2027-03-07|Jonas|")
   warnings = notices.count(line => line.starts_with("Jonas gets the usual notice"))
   expect warnings == if is_in_time { 0 } else { 1 }
+}
+
+test "a warning gives every listed employer in order, even one that has the usual period" {
+  report = June {
+    employers: `{"Region Skåne": {"months": 3}, "Klang Hörsel AB": {"months": 2}}`,
+    elin: Worker { employer: "klang hörsel ab", leave: paid_weekdays("2027-06-07", "2027-06-20") },
+    jonas: Worker { employer: "Region Skane", leave: paid_weekdays("2027-06-21", "2027-06-27") },
+  }.report()
+
+  expect shown(report, 4)[2..] == [
+    "2027-04-07|Elin|klang hörsel ab|2 months|2027-06-07|2027-06-18",
+    "2027-04-21|Jonas|Region Skane|2 months|2027-06-21|2027-06-25",
+    `Jonas gets the usual notice: the scheme lists "Region Skåne", "Klang Hörsel AB", `
+      + `but not "Region Skane".`,
+  ]
+}
+
+test "each parent is warned once, in the plan's order" {
+  twice = [paid_weekdays("2027-06-07", "2027-06-13"), paid_weekdays("2027-06-21", "2027-06-27")]
+  report = June {
+    employers: `{"Region Skåne": {"months": 3}}`,
+    elin: Worker { leave: paid_weekdays("2027-06-14", "2027-06-20") },
+    jonas: Worker { employer: "", leave: twice.join(", ") },
+  }.report()
+
+  expect shown(report, 4)[2..] == [
+    "2027-04-07|Jonas|2 months|2027-06-07|2027-06-11",
+    "2027-04-14|Elin|Klang|2 months|2027-06-14|2027-06-18",
+    "2027-04-21|Jonas|2 months|2027-06-21|2027-06-25",
+    `Elin gets the usual notice: the scheme lists "Region Skåne", but not "Klang".`,
+    `Jonas gets the usual notice: the scheme lists "Region Skåne", but not "".`,
+  ]
+}
+
+test "a parent who has no notice gets no warning" {
+  elin = Worker { leave: paid_weekdays("2027-06-07", "2027-06-27") }
+  jonas = Worker {
+    employer: "Verket",
+    days_off: `"2027-06-07..2027-06-11"`,
+    leave: paid_weekdays("2027-06-07", "2027-06-13"),
+  }
+
+  report = June { employers: `{"Klang": {"weeks": 6}}`, elin, jonas }.report()
+  expect shown(report, 4)[2..] == ["2027-04-26|Elin|Klang|6 weeks|2027-06-07|2027-06-25"]
+  expect shown(report, 5)[2..] == ["2027-06|15|12000.00|14000.00|0|0.00|44000.00|70000.00"]
+}
+
+test "every name in a warning has its control characters made harmless" {
+  scheme = example_scheme.replace("Region Skåne", `A\nB`)
+  plan = example_plan.replace("Elin", `C\u001bD`).replace("Klang Hörsel AB", `E\u202eF`)
+  expect shown(report_from(scheme, plan), 4)[7].replace("\u{fffd}", "?")
+    == `C?D gets the usual notice: the scheme lists "A?B", but not "E?F".`
 }
 
 expect [1, 11, 12, 13, 24].map(months => age_text(months))

@@ -167,13 +167,16 @@ pub fn notices(rules: NoticeRules, plan: Plan) -> List<Notice> {
   var found = List<Notice>()
   for who, parent in plan.parents {
     ahead = period_of(rules, parent)
+    is_employer_listed =
+      rules.employers.any((name, _) => unicode.upper(name) == unicode.upper(parent.employer))
     for period in parent.periods {
       var from = period.from, to = period.to
       while from <= to and not is_away(parent, from) { from = later(from, 1) }
       if from > to { continue }
       while not is_away(parent, to) { to = later(to, -1) }
       due = count_back(from, ahead)
-      found.insert(found.count(other => other.due <= due), Notice { who, due, ahead, from, to })
+      place = found.count(other => other.due <= due)
+      found.insert(place, Notice { who, due, ahead, is_employer_listed, from, to })
     }
   }
 

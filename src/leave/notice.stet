@@ -7,7 +7,14 @@ import ./units { Who }
 
 // A period takes this parent away from work between `from` and `to`, and `due` is the last day to
 // say so.
-pub data Notice { who: Who, due: Date, ahead: NoticePeriod, from: Date, to: Date }
+pub data Notice {
+  who: Who,
+  due: Date,
+  ahead: NoticePeriod,
+  is_employer_listed: Bool,  // If not, `ahead` is the usual notice, and the name may be misspelled.
+  from: Date,
+  to: Date,
+}
 
 // Counts forward from the day that the employer is told, as the employer would.
 pub spec fn is_in_time(told: Date, ahead: NoticePeriod, start: Date) -> Bool {
@@ -64,6 +71,15 @@ pub fn notices(rules: NoticeRules, plan: Plan) -> List<Notice> {
     }
   }
 
+  // A notice says truly whether the scheme lists its employer.
+  claim if succeeds {
+    every notice in result {
+      notice.is_employer_listed == any name, _ in rules.employers {
+        employer_key(name) == employer_key(plan.parents[notice.who].employer)
+      }
+    }
+  }
+
   claim if succeeds {
     every at in 1..result.size { result[at - 1].due <= result[at].due }
   }
@@ -80,9 +96,10 @@ pub fn notices(rules: NoticeRules, plan: Plan) -> List<Notice> {
   var found = List<Notice>()
   for who, parent in plan.parents {
     ahead = period_for(rules, parent.employer)
+    is_employer_listed = listed_period(rules, parent.employer) is not none
     for period in parent.periods {
       (from, to) = absence(parent, period) else continue
-      found.push(Notice { who, due: due_date(from, ahead), ahead, from, to })
+      found.push(Notice { who, due: due_date(from, ahead), ahead, is_employer_listed, from, to })
     }
   }
 
@@ -97,11 +114,15 @@ pub fn period_for(rules: NoticeRules, employer: Str) -> NoticePeriod {
     result == rules.usual
   }
 
+  listed_period(rules, employer) else rules.usual
+}
+
+fn listed_period(rules: NoticeRules, employer: Str) -> NoticePeriod? {
   for name, period in rules.employers {
     if employer_key(name) == employer_key(employer) { return period }
   }
 
-  rules.usual
+  none
 }
 
 // Returns the first and last dates on which a period takes working time.

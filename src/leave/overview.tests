@@ -146,6 +146,10 @@ test "the random families reach the cases that the rules tell apart" {
     if overview.gaps.any(gap => gap.amount < 8) { reached.add("partial gap") }
     for notice in overview.notices {
       if notice.ahead != scheme.notice.usual { reached.add("listed employer") }
+      if not notice.is_employer_listed and not scheme.notice.employers.is_empty() {
+        reached.add("unlisted employer")
+      }
+
       if notice.ahead is :months(_) and notice.due.day < notice.from.day {
         reached.add("short month")
       }
@@ -164,6 +168,7 @@ test "the random families reach the cases that the rules tell apart" {
     "too_old_for_together",
     "uneven forecast",
     "uneven loss",
+    "unlisted employer",
     "vacation in leave",
   ]
 }
