@@ -54,8 +54,15 @@ pub fn Rota.on(self, date: Date) -> T {
 }
 
 fn Parent.leave_on(self, date: Date) -> Leave {
-  if @days_off.has(date) { return Leave {} }
-  next = @periods.get(@periods.partition_point(period => period.to < date))
+  claim every period in @periods {
+    if period.from <= date <= period.to { result == period.leave.on(date) }
+  }
+
+  // The periods don't overlap, so only the first that hasn't ended can have the date.
+  prove every j in 0..@periods.size { every i in 0..j { @periods[i].to < @periods[j].from } }
+  ended = @periods.partition_point(period => period.to < date)
+  prove every at, period in @periods { if period.from <= date <= period.to { at == ended } }
+  next = @periods.get(ended)
   if next is some(period) and period.from <= date { period.leave.on(date) } else { Leave {} }
 }
 
@@ -84,7 +91,7 @@ pub fn Parent.day(self, date: Date) -> PlannedDay {
   claim result.worked
     == if @holidays.has(date) or @days_off.has(date) { 0 } else { result.salaried }
 
-  leave = @leave_on(date)
+  leave = if @days_off.has(date) { Leave {} } else { @leave_on(date) }
   usual = @work.on(date)
   salaried = min(usual, full_day - leave.paid - leave.unpaid)
   is_home = @holidays.has(date) or @days_off.has(date)
