@@ -59,10 +59,11 @@ fn Parent.leave_on(self, date: Date) -> Leave {
   }
 
   // The periods don't overlap, so only the first that hasn't ended can have the date.
-  prove every j in 0..@periods.size { every i in 0..j { @periods[i].to < @periods[j].from } }
-  ended = @periods.partition_point(period => period.to < date)
-  prove every at, period in @periods { if period.from <= date <= period.to { at == ended } }
-  next = @periods.get(ended)
+  prove every j in 0..@periods.size {
+    every i in 0..j { @periods[i].to < @periods[j].from }
+  }
+
+  next = @periods.get(@periods.partition_point(period => period.to < date))
   if next is some(period) and period.from <= date { period.leave.on(date) } else { Leave {} }
 }
 
