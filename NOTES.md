@@ -23,6 +23,7 @@ None.
 - A scheme has no more of Sweden's rules than SPEC.md lists.
 - A deadline takes the scheme's last level first. Within a level the shared days go first, and then the reserved days of whoever has more left. That holds whatever is planned, since one parent's plan shouldn't cost the other their reserved days.
 - A parent's own reserved days are drawn before the shared ones. Shared days go to whoever takes them first.
+- A day that vacation saves is like any other that's left. It can still expire, or go to the other parent if it's shared.
 - When both can't be paid on one date, the parent who's listed first is paid first.
 - A day is paid in part if only a part is left. A level that runs out never falls back on another.
 - If an unpaid day has several reasons, one is given: that no days are left, then that the child is too old for days together, and last that those are used up.
@@ -32,6 +33,7 @@ None.
 - A notice's months are counted back in the same way, and its date isn't moved off a weekend.
 - Each period that takes working time has its own notice, counted from its first day away. A holiday inside a period counts as a day away. Vacation doesn't, but it doesn't split a notice either.
 - Notices are listed with the earliest due first. On one date, those of the parent who's listed first come first.
+- Each parent who has a notice to an unlisted employer is warned once, in the plan's order. The warning gives every listed employer, in the scheme's order, and makes no guess at which was meant.
 - An employer is matched by the letters and digits of its name, whatever its capitals, spaces and punctuation. Accents count. A level's name has to match exactly.
 - A month's salary shrinks by the share of its working time that leave takes. A month with no working time follows the whole turn of the work pattern that leads up to it. The plan's first and last months are counted whole.
 - The daily rate, and each month's benefit and salary, are rounded half up to the öre.

@@ -59,7 +59,8 @@ The proofs are about the library, from a `Scheme` and a `Plan` to their `Overvie
 - A parent's draw never touches the other's reserved days, and nobody is paid more than their own and the shared days. Their own go first.
 - A parent's work and paid leave never exceed one full day.
 - The days together are what the two are paid beyond one full day on a date. They stay within the scheme's number and its age limit.
-- All leave that's planned as paid is paid or refused, and nothing else is paid. A refusal's reason is true when that day ends: the parent has no days left at that level, or they're listed second and a limit on days together stops them.
+- A parent on vacation is at home, nothing is drawn or refused for them, and all of that date's usual hours count as salaried. Turning those hours into a month's salary is only tested.
+- Outside vacation, all leave that's planned as paid is paid or refused, and nothing else is paid. A refusal's reason is true when that day ends: the parent has no days left at that level, or they're listed second and a limit on days together stops them.
 
 **Deadlines**
 - From a deadline on, no more is paid than it lets the family keep.
@@ -67,10 +68,11 @@ The proofs are about the library, from a `Scheme` and a `Plan` to their `Overvie
 - The ledger lets the last level expire first, and a level's shared days before its reserved ones. How a listed deadline's total is split among levels and parents is only tested.
 
 **Care and notices**
-- A parent's hours on a date are those of the week whose turn it is, less only what the leave needs, and none on a day off.
+- A parent's hours on a date are those of the week whose turn it is, less only what the leave needs, and none on a holiday or vacation.
 - A date before preschool is listed as a gap just when the parents' work adds up to more than one day, and the gap is the excess.
 - Every day that leave takes a parent from work is within a notice of theirs, which is due at least their employer's period before that day. That includes a holiday on which they'd usually work. Recognizing the employer's name is only tested.
-- A notice begins and ends on such a day, is due just one period before it begins, and is listed by that date.
+- A notice begins and ends on such a day, never on vacation. It's due just one period before it begins, and is listed by that date.
+- A notice is marked as listed just when its employer is recognized as one in the scheme. The report's warning is only tested.
 
 ## What's only tested
 - Reading the files and writing the report, so all that lies between the library and the command's user.
