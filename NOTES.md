@@ -15,6 +15,8 @@ None.
 9. No day expires before its deadline, or if the deadline lets us keep it.
 10. My vacation never costs me a day of leave or any salary.
 11. If the scheme lists employers and doesn't know mine, I'm told so wherever I'm given a date to notify them.
+12. Stretching never costs either of us leave that would have been paid without it, or days that we asked to keep.
+13. Stretching only turns our unpaid leave into leave that is really paid. Our salaries, gaps in care and notices stay the same.
 
 ## Other rules
 - Parents are assumed to stagger their hours. Only what exceeds one full day between them is a gap in care, or is taken together.
@@ -37,6 +39,10 @@ None.
 - An employer is matched by the letters and digits of its name, whatever its capitals, spaces and punctuation. Accents count. A level's name has to match exactly.
 - A month's salary shrinks by the share of its working time that leave takes. A month with no working time follows the whole turn of the work pattern that leads up to it. The plan's first and last months are counted whole.
 - The daily rate, and each month's benefit and salary, are rounded half up to the öre.
+- A plan's dates, for `stretch`'s `from` and its limit of 5,000, run from the birth to the day before preschool, or to the end of the last period if that's later. Both ends count.
+- `keep` is judged on the plan's last day. A deadline after that can still take the kept days, as the report's forecast shows.
+- The month of `from` is judged by its whole total, including the dates before `from`.
+- An eighth that's added before a deadline can leave room to keep other days, so that planned leave which was refused is paid after all. That counts in its month's total, but isn't listed as added.
 - These are refused: periods of one parent that overlap, a weekday that's named twice in a week, two parents, levels or employers with one name, and a salary with no working time.
 - Dates are in the years 0 to 9999, a count of days is at most 10 million, and an amount is at most a trillion kronor.
 - The library isn't a package, so only this project's modules can import it.
