@@ -99,6 +99,32 @@ pub fn Parent.day(self, date: Date) -> PlannedDay {
   PlannedDay { leave, usual, salaried, worked: if is_home { 0 } else { salaried } }
 }
 
+// Returns the parent with this much of each date's unpaid leave taken paid. Every period keeps its
+// dates, since each has a notice of its own.
+pub fn Parent.with_paid(self, added: Map<Date, Portion>) -> Parent {
+  require every date, amount in added { amount <= @day(date).leave.unpaid }
+
+  Parent { ..self, periods: @periods.map(period => period.with_paid(added)) }
+}
+
+// Any week may now differ from the others, so they're all written out and none comes round again.
+fn Period.with_paid(self, added: Map<Date, Portion>) -> Period {
+  var weeks = List.filled(@week_of(@to) + 1, [Leave {}; 7])
+  for date in @from.through(@to) {
+    weeks[@week_of(date)][date.weekday() - 1] = @leave.on(date).with_paid(added.get(date) else 0)
+  }
+
+  Period { from: @from, to: @to, leave: Rota { anchor: @from, weeks } }
+}
+
+fn Period.week_of(self, date: Date) -> Int {
+  (time.days_between(@from, date) + @from.weekday() - 1).floor_div(7)
+}
+
+fn Leave.with_paid(self, amount: Portion) -> Leave {
+  Leave { paid: @paid + amount, unpaid: @unpaid - amount, level: @level }
+}
+
 // The day before preschool, or the end of the last period if that's later.
 pub fn Plan.last_day(self) -> Date {
   claim time.days_between(result, @preschool) <= 1

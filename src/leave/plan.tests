@@ -1,3 +1,5 @@
+import random
+import ./families { later, random_family }
 import ./samples { daily, family, full_timer, on }
 
 test "weeks take turns from the anchor's Monday, in both directions" {
@@ -55,4 +57,33 @@ test "a plan fits a scheme only if that has every level that it names" {
   second.leave.weeks[1][6].level = 2
   plan = family([first], [first, second])
   expect plan.fits_levels(3) and not plan.fits_levels(2)
+}
+
+test "taking unpaid leave paid changes that much of that date, and nothing else" (seed: u64) {
+  (_, plan) = random_family(seed)
+  var parent = copy plan.parents[0], rng = random.new(seed), added = Map<Date, Portion>()
+
+  // In a plan that's built in code, a period's weeks can take turns from any date.
+  for edit period in parent.periods { period.leave.anchor = later(period.from, rng.below(41) - 20) }
+
+  dates = later(plan.born, -7).through(later(plan.last_day(), 7))
+  for date in dates {
+    if rng.below(2) == 0 { added[date] = rng.below(parent.day(date).leave.unpaid + 1) }
+  }
+
+  changed = parent.with_paid(added)
+  expect changed.periods.map(period => (period.from, period.to))
+    == parent.periods.map(period => (period.from, period.to))
+  for date in dates {
+    (was, amount) = (parent.day(date), added.get(date) else 0)
+    leave = Leave { ..was.leave, paid: was.leave.paid + amount, unpaid: was.leave.unpaid - amount }
+    expect changed.day(date) == PlannedDay { ..was, leave }
+  }
+}
+
+test "leave can be taken paid in the calendar's first and last weeks" {
+  date = each("0000-01-01", "9999-12-31")
+  parent = full_timer([daily(date, date, Leave { unpaid: 8 })])
+  expect parent.with_paid(Map.of_pairs([(on(date), Portion(3))])).day(on(date)).leave
+    == Leave { paid: 3, unpaid: 5 }
 }
