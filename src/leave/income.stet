@@ -17,21 +17,27 @@ pub fn by_month(levels: [Level], plan: Plan, days: [Day]) -> List<Month> {
   })
 }
 
-// `days` are all in one month. The benefit is rounded once, after they've been added up.
+// `days` are all in one month.
 fn income_of(who: Who, levels: [Level], plan: Plan, days: [Day]) -> Income {
   parent = plan.parents[who]
-  var drawn = 0, eightfold_benefit: Kronor = 0
-  for day in days {
+  payments = days.map(day => {
     own = day.parents[who]
-    drawn += own.paid
-    eightfold_benefit += daily_rate(levels[own.level].pay, parent.monthly_salary) * own.paid
-  }
+    Payment { rate: daily_rate(levels[own.level].pay, parent.monthly_salary), amount: own.paid }
+  })
 
   Income {
-    drawn,
-    benefit: eightfold_benefit.div(full_day, :half_up),
+    drawn: payments.sum(payment => Int(payment.amount)),
+    benefit: benefit_for(payments),
     salary: salary_in(days[0].date.year_month(), parent),
   }
+}
+
+// A part of a day that's paid, and what a whole one pays.
+internal data Payment { rate: Kronor, amount: Portion }
+
+// One parent's benefit for a month is rounded once, after its days have been added up.
+internal fn benefit_for(payments: [Payment]) -> Kronor {
+  payments.sum(payment => payment.rate * payment.amount).div(full_day, :half_up)
 }
 
 // What a whole day pays, to the nearest öre.
@@ -47,7 +53,7 @@ pub fn daily_rate(pay: Pay, monthly_salary: Amount) -> Kronor {
 
 // The salary shrinks by the share that leave takes of the working time that earns it. It's for the
 // whole month, even if the plan begins or ends partway through.
-fn salary_in(month: YearMonth, parent: Parent) -> Kronor {
+internal fn salary_in(month: YearMonth, parent: Parent) -> Kronor {
   days = dates_that_earn(month, parent.work).map(date => parent.day(date))
   usual = days.sum(day => Int(day.usual))
   salaried = days.sum(day => Int(day.salaried))

@@ -199,13 +199,13 @@ pub fn lay_out(scheme: Scheme, plan: Plan) -> Timeline {
   Timeline { days, ledger, expiries }
 }
 
-fn date_at_age(born: Date, months: Age) -> Date {
+internal fn date_at_age(born: Date, months: Age) -> Date {
   claim if succeeds { time.days_between(born, result) > 0 }
 
   born.plus_months(months) else fail OutsideCalendar {}
 }
 
-fn cutoffs_for(scheme: Scheme, born: Date) -> List<Cutoff> {
+internal fn cutoffs_for(scheme: Scheme, born: Date) -> List<Cutoff> {
   claim succeeds
     == every deadline in scheme.deadlines { born.plus_months(deadline.age_months) is not none }
   claim if succeeds {
@@ -329,7 +329,7 @@ fn draw_day(edit ledger: Ledger, plan: Plan, date: Date, may_overlap: Bool) -> D
   }
 }
 
-fn request_for(day: PlannedDay) -> Request {
+internal fn request_for(day: PlannedDay) -> Request {
   Request { level: day.leave.level, amount: day.leave.paid }
 }
 
