@@ -3,7 +3,7 @@
 import random { Rng }
 import time { Date }
 import unicode
-import ./plan { Leave, Parent, Period, Plan, Rota }
+import ./plan { Leave, Parent, Period, Plan, Rota, Stretch }
 import ./samples { on }
 import ./scheme { Deadline, Level, NoticePeriod, NoticeRules, Pay, Percent, Scheme, Together }
 import ./units { Kronor, Portion }
@@ -125,4 +125,34 @@ pub fn random_family(seed: u64) -> (Scheme, Plan) {
   preschool = later(born, 1 + rng.below(100))
   if rng.below(4) == 0 { first.work.weeks.grow_by(7, [0; 7]) }  // A whole month may have no work.
   (scheme, Plan { born, preschool, parents: [first, second] })
+}
+
+// The same family, asking for a stretch. Levels often pay alike or nothing, which makes ties, and a
+// month's income is often just enough or nearly so.
+pub fn random_stretching_family(seed: u64) -> (Scheme, Plan) {
+  (drawn_scheme, drawn_plan) = random_family(seed)
+  var scheme = drawn_scheme, plan = drawn_plan, rng = random.new(~seed), stretch = Stretch {}
+  for at, edit level in scheme.levels {
+    if rng.below(2) == 0 {
+      level.pay = Pay { daily_minimum: Kronor.units(40_000 * rng.below(3)) }
+    }
+
+    if rng.below(2) == 0 { stretch.keep[at] = rng.below(12) }
+  }
+
+  if rng.below(3) == 0 {
+    for edit parent in plan.parents { parent.monthly_salary = 0 }
+  }
+
+  if rng.below(2) == 0 {
+    fifties = plan.parents.sum(parent => parent.monthly_salary.units) / 5_000 + 100
+    stretch.monthly_income = Kronor.units(5_000 * rng.below(fifties))
+  }
+
+  if rng.below(3) == 0 {
+    stretch.from = later(plan.born, rng.below(plan.date_count()))
+  }
+
+  plan.stretch = stretch
+  (scheme, plan)
 }

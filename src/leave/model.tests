@@ -154,7 +154,7 @@ fn Model.income(self, scheme: Scheme, plan: Plan, who: Int, month: YearMonth) ->
   }
 }
 
-fn ore_per_day(pay: Pay, monthly_ore: Int) -> Int {
+pub fn ore_per_day(pay: Pay, monthly_ore: Int) -> Int {
   var yearly = 12 * monthly_ore
   if pay.yearly_ceiling is some(ceiling) and yearly > ceiling.units { yearly = ceiling.units }
   max(rounded(yearly * pay.percent.units, 100 * 100 * 365), pay.daily_minimum.units)

@@ -1,11 +1,22 @@
 // What the parents supply, and what it comes to on any one date.
 import time { Date }
+import ./scheme { WholeDays }
 import ./units { Amount, Portion, full_day }
 
-pub data Plan { born: Date, preschool: Date, parents: [Parent; 2] }
+pub data Plan { born: Date, preschool: Date, parents: [Parent; 2], stretch: Stretch? = none }
   where born < preschool and every parent in parents {
     every period in parent.periods { born <= period.from }
   }
+
+// Asks for unpaid leave to be taken paid, in the months with the lowest income first.
+pub data Stretch {
+  monthly_income: Amount? = none,      // The family's total that is enough for a month.
+  keep: Map<Size, WholeDays> = Map(),  // Days to save, by position in the scheme's levels.
+  from: Date? = none,                  // Nothing is added before this, or else before the birth.
+}
+
+// The most dates that a plan with a `stretch` may have.
+pub const max_stretched_dates = 5_000
 
 pub data Parent {
   name: Text,
@@ -143,8 +154,12 @@ pub fn Plan.last_day(self) -> Date {
   last
 }
 
+pub fn Plan.has_date(self, date: Date) -> Bool { @born <= date <= @last_day() }
+pub fn Plan.date_count(self) -> Int { time.days_between(@born, @last_day()) + 1 }
+
 // Says whether a scheme with this many levels has every level that the plan names.
 pub fn Plan.fits_levels(self, count: Size) -> Bool {
+  if @stretch is some(stretch) and stretch.keep.any((level, _) => level >= count) { return false }
   @parents.all(parent => parent.periods.all(period => {
     period.leave.weeks.all(week => week.all(leave => leave.level < count))
   }))

@@ -57,6 +57,9 @@ test "a plan fits a scheme only if that has every level that it names" {
   second.leave.weeks[1][6].level = 2
   plan = family([first], [first, second])
   expect plan.fits_levels(3) and not plan.fits_levels(2)
+
+  keeping = Plan { ..plan, stretch: Stretch { keep: Map.of_pairs([(3, 1)]) } }
+  expect keeping.fits_levels(4) and not keeping.fits_levels(3)
 }
 
 test "taking unpaid leave paid changes that much of that date, and nothing else" (seed: u64) {

@@ -1,0 +1,92 @@
+// Chooses which unpaid leave to take paid, by the fixed rule that README.md gives.
+import time { Date }
+import ./draft { Draft, Place }
+import ./ledger { Ledger }
+import ./plan { Plan, Stretch, max_stretched_dates }
+import ./scheme { Scheme }
+import ./units { Portion, Who, full_day }
+
+pub data Stretched {
+  plan: Plan,             // With the added leave written as paid, and no `stretch` left to do.
+  added: List<Addition>,  // By date, and then by parent.
+}
+
+// Unpaid leave that's now paid. `level` is a position in the scheme's levels.
+pub data Addition { date: Date, who: Who, level: Size, amount: Portion }
+
+// A plan with no `stretch` stays as it is.
+pub fn Stretched.new(scheme: Scheme, plan: Plan) -> Stretched {
+  require plan.fits_levels(scheme.levels.size)
+  require plan.stretch is none or plan.date_count() <= max_stretched_dates
+  require if plan.stretch?.from is some(from) { plan.has_date(from) }
+
+  stretch = plan.stretch else return Stretched { plan, added: [] }
+  chosen = choose(scheme, plan, stretch)
+  parents = [plan.parents[0].with_paid(chosen[0]), plan.parents[1].with_paid(chosen[1])]
+  Stretched {
+    plan: Plan { born: plan.born, preschool: plan.preschool, parents },
+    added: additions(plan, chosen),
+  }
+}
+
+// One parent's unpaid leave on one date, which is still to try.
+data Candidate { date: Date, place: Place, unpaid: Portion }
+
+// Returns how much each parent should add on each date.
+fn choose(scheme: Scheme, plan: Plan, stretch: Stretch) -> [Map<Date, Portion>; 2] {
+  var draft = Draft(scheme, plan), chosen = [Map<Date, Portion>(), Map<Date, Portion>()]
+  var to_try = List.filled_by(draft.months.size, month => {
+    candidates_in(month, draft, plan, stretch.from else plan.born)
+  })
+
+  while lowest_month(draft, to_try) is some(month) {
+    if stretch.monthly_income is some(enough) and draft.totals[month] >= enough { break }
+    Candidate { date, place, unpaid } = to_try[month][0]
+    is_added = draft.try_eighth(place, (before, after) => keeps_enough(stretch, before, after))
+    if is_added { chosen[place.who].get_or_insert(date, 0) += 1 }
+    if not is_added or chosen[place.who].get(date) == unpaid { _ = to_try[month].remove(0) }
+  }
+
+  chosen
+}
+
+// Lists the best paid first. The sort is stable, so a tie goes by date and then by parent.
+fn candidates_in(month: Size, draft: Draft, plan: Plan, from: Date) -> List<Candidate> {
+  days = draft.months[month].days
+  var found = List<Candidate>()
+  for at, day in days {
+    for who, parent in plan.parents {
+      unpaid = parent.day(day.date).leave.unpaid
+      if day.date >= from and unpaid > 0 and day.rates[who] > 0 {
+        found.push(Candidate { date: day.date, place: Place { month, day: at, who }, unpaid })
+      }
+    }
+  }
+
+  found.sorted_by(each => -days[each.place.day].rates[each.place.who].units)
+}
+
+// Of the months with leave still to try, finds the earliest that has the lowest total.
+fn lowest_month(draft: Draft, to_try: [List<Candidate>]) -> Size? {
+  months = List.filled_by(to_try.size, month => Size(month))
+  months.filter(month => not to_try[month].is_empty()).min_by(month => draft.totals[month])
+}
+
+// Says whether no level's remaining days have both fallen and ended up under what it should keep.
+fn keeps_enough(stretch: Stretch, before: Ledger, after: Ledger) -> Bool {
+  stretch.keep.all((level, days) => {
+    after.accounts[level].remaining() >= min(before.accounts[level].remaining(), days * full_day)
+  })
+}
+
+fn additions(plan: Plan, chosen: [Map<Date, Portion>; 2]) -> List<Addition> {
+  var found = List<Addition>()
+  for date in plan.born.through(plan.last_day()) {
+    for who, parent in plan.parents {
+      amount = chosen[who].get(date) else continue
+      found.push(Addition { date, who, level: parent.day(date).leave.level, amount })
+    }
+  }
+
+  found
+}

@@ -1,0 +1,128 @@
+// The rule for stretching, followed to the letter: the whole plan is laid out afresh for each
+// eighth. It shares nothing with stretch.stet or draft.stet.
+import time { Date }
+import ./income { Month }
+import ./model
+import ./plan { Leave, Period, Plan, Rota, Stretch }
+import ./scheme { Scheme }
+import ./stretch { Addition }
+import ./timeline { Timeline, lay_out }
+
+pub type Event =
+  | added
+  | not_paid
+  | costs_leave
+  | costs_kept_days
+  | enough
+  | pays_nothing
+  | frees_leave
+
+pub data StretchModel {
+  added: List<Addition>,
+  timeline: Timeline,
+  months: List<Month>,
+  events: Set<Event>,  // What happened on the way, so that a test can tell which cases it reached.
+}
+
+data Unpaid { date: Date, who: Int, level: Int, rate: Int, left: Int, added: Int = 0 }
+
+pub fn StretchModel.new(scheme: Scheme, original: Plan) -> StretchModel {
+  asked = original.stretch else panic("the model is only for plans with a stretch")
+  var plan = day_by_day(original), unpaid = List<Unpaid>(), events = Set<Event>()
+  for date in (asked.from else plan.born).through(plan.last_day()) {
+    for who, parent in original.parents {
+      leave = model.leave_of(parent, date)
+      rate = model.ore_per_day(scheme.levels[leave.level].pay, parent.monthly_salary.units)
+      if rate > 0 {
+        unpaid.push(Unpaid { date, who, level: leave.level, rate, left: leave.unpaid })
+      }
+
+      if rate == 0 and leave.unpaid > 0 { events.add(:pays_nothing) }
+    }
+  }
+
+  var laid_out = lay_out(scheme, plan)
+  var months = income.by_month(scheme.levels, plan, laid_out.days)
+  loop {
+    open = months.filter(month => unpaid.any(each => each.is_to_try_in(month)))
+    lowest = open.min_by(month => (month.total().units, month.month.first_day())) else break
+    if asked.monthly_income is some(enough) and lowest.total() >= enough {
+      events.add(:enough)
+      break
+    }
+
+    best =
+      unpaid.find_min_by(each => (not each.is_to_try_in(lowest), -each.rate, each.date, each.who))
+    edit tried = unpaid[best else panic("the month has leave to try")]
+    at = time.days_between(plan.born, tried.date)
+    trial = with_eighth(plan, tried.who, at)
+    outcome = lay_out(scheme, trial)
+    event = judge(asked, laid_out, outcome, tried.who, at)
+    events.add(event)
+    if event is not :added | :frees_leave {
+      tried.left = 0
+      continue
+    }
+
+    tried.left -= 1
+    tried.added += 1
+    plan = trial
+    laid_out = outcome
+    months = income.by_month(scheme.levels, plan, laid_out.days)
+  }
+
+  added = unpaid.filter(each => each.added > 0).map(each => {
+    Addition { date: each.date, who: each.who, level: each.level, amount: each.added }
+  })
+
+  StretchModel { added, timeline: laid_out, months, events }
+}
+
+fn Unpaid.is_to_try_in(self, month: Month) -> Bool {
+  @left > 0 and @date.year_month() == month.month
+}
+
+fn only_on(date: Date, leave: Leave) -> Period {
+  Period { from: date, to: date, leave: Rota { anchor: date, weeks: [[leave; 7]] } }
+}
+
+// Gives each of the plan's dates a period of its own.
+fn day_by_day(take plan: Plan) -> Plan {
+  dates = plan.born.through(plan.last_day())
+  for edit parent in plan.parents {
+    parent.periods = dates.map(date => only_on(date, model.leave_of(parent, date)))
+  }
+
+  plan
+}
+
+fn with_eighth(take plan: Plan, who: Int, at: Int) -> Plan {
+  edit period = plan.parents[who].periods[at]
+  leave = period.leave.weeks[0][0]
+  period = only_on(period.from, Leave { ..leave, paid: leave.paid + 1, unpaid: leave.unpaid - 1 })
+  plan
+}
+
+fn judge(asked: Stretch, was: Timeline, now: Timeline, who: Int, at: Int) -> Event {
+  if now.days[at].parents[who].refusal is not none { return :not_paid }
+  var gain = 0
+  for position, day in now.days {
+    for parent, own in day.parents {
+      change = Int(own.paid) - was.days[position].parents[parent].paid
+      if change < 0 { return :costs_leave }
+      gain += change
+    }
+  }
+
+  for level, days in asked.keep {
+    left = remaining(now, level)
+    if left < remaining(was, level) and left < days * 8 { return :costs_kept_days }
+  }
+
+  if gain > 1 { :frees_leave } else { :added }
+}
+
+pub fn remaining(laid_out: Timeline, level: Int) -> Int {
+  account = laid_out.ledger.accounts[level]
+  account.reserved[0].remaining + account.reserved[1].remaining + account.shared.remaining
+}
