@@ -7,15 +7,16 @@ import ./leave/income { Month }
 import ./leave/notation { Weekday }
 import ./leave/notice { Notice }
 import ./leave/overview { Overview }
-import ./leave/plan { Parent, Plan }
+import ./leave/plan { Parent, Plan, Stretch }
 import ./leave/scheme { NoticePeriod, NoticeRules, Scheme }
+import ./leave/stretch { Addition }
 import ./leave/timeline { Day, Expiry, Reason, Timeline }
 import ./leave/units { Eighths, Who, days_text, full_day }
 
 type Row = List<Text>
 
 pub fn render(scheme: Scheme, plan: Plan, overview: Overview) -> Text {
-  sections = [
+  var sections: List<Text> = [
     balance_section(scheme, plan, overview.timeline),
     refusals_section(scheme, plan, overview.timeline.days),
     gaps_section(plan.preschool, overview.gaps),
@@ -23,6 +24,12 @@ pub fn render(scheme: Scheme, plan: Plan, overview: Overview) -> Text {
     notices_section(scheme.notice, plan, overview.notices),
     income_section(plan, overview.months),
   ]
+
+  if plan.stretch is some(asked) and overview.stretched is some(stretched) {
+    from = (asked.from else plan.born).year_month()
+    months = overview.months[plan.born.year_month().months_until(from)..]
+    sections.push(additions_section(scheme, plan, stretched.added) + lean_months(asked, months))
+  }
 
   sections.join("\n")
 }
@@ -236,6 +243,60 @@ fn income_row(month: Month) -> Row {
 
   row.push("{month.total()}")
   row
+}
+
+fn additions_section(scheme: Scheme, plan: Plan, added: [Addition]) -> Text {
+  in_order = added.sorted_by(row_key)
+  section(
+    "Days added by stretching",
+    ["month", "parent", "level", "days", "dates"],
+    [:left, :left, :left, :right],
+    in_order.chunks_by(row_key).map(group => additions_row(scheme, plan, group)),
+  )
+}
+
+fn row_key(addition: Addition) -> (Date, Who, Size) {
+  (addition.date.year_month().first_day(), addition.who, addition.level)
+}
+
+fn additions_row(scheme: Scheme, plan: Plan, added: [Addition]) -> Row {
+  [
+    "{added[0].date.year_month()}",
+    plan.parents[added[0].who].name,
+    scheme.levels[added[0].level].name,
+    days_text(added.sum(addition => Int(addition.amount))),
+    runs_in(added).map(run_text).join(", "),
+  ]
+}
+
+// Consecutive days of one month, which each have the same amount added.
+data Run { first: Int, last: Int, amount: Eighths }
+
+fn runs_in(added: [Addition]) -> List<Run> {
+  var runs = List<Run>()
+  for Addition { date, amount, .. } in added {
+    if runs.last() is some(run) and run.last + 1 == date.day and run.amount == amount {
+      runs[runs.size - 1].last = date.day
+    } else {
+      runs.push(Run { first: date.day, last: date.day, amount })
+    }
+  }
+
+  runs
+}
+
+fn run_text(run: Run) -> Text {
+  days = if run.first == run.last { "{run.first}" } else { "{run.first}-{run.last}" }
+  if run.amount == full_day { days } else { "{days} ({days_text(run.amount)})" }
+}
+
+// `months` are those that stretching could add to.
+fn lean_months(asked: Stretch, months: [Month]) -> Text {
+  lowest = months.min_by(month => month.total()) else panic("stretching begins within the plan")
+  line = "Lowest month: {lowest.month}, at {lowest.total()}\n"
+  enough = asked.monthly_income else return line
+  under = months.filter(month => month.total() < enough).map(month => "{month.month}")
+  "{line}Months under {enough}: {if under.is_empty() { "none" } else { under.join(", ") }}\n"
 }
 
 // Names from the files only ever go in cells, where control characters are made harmless.

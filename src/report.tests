@@ -1,8 +1,9 @@
 // Takes random families from their files to the report, and compares every cell with the model.
-import ./leave/families { later }
+import ./leave/families { later, random_stretching_family }
 import ./leave/files
 import ./leave/model { Model }
 import ./leave/samples { example_plan, example_scheme }
+import ./leave/stretch_model { StretchModel }
 import ./leave/writing { WrittenFamily }
 
 fn report_from(scheme_json: Str, plan_json: Str) -> Text {
@@ -168,6 +169,66 @@ test "a random family's report says what the model does" (seed: u64) {
   expect shown(report, 3) == expected_expiries(scheme, expected)
   expect shown(report, 4) == expected_notices(scheme, plan)
   expect shown(report, 5) == expected_income(scheme, plan, expected)
+}
+
+// `amounts` has what was added on each day of a month, and 0 before and after those.
+fn expected_runs(amounts: [Int; 33]) -> Text {
+  var text = ""
+  for day in 1..=31 {
+    if amounts[day] == 0 { continue }
+    (begins, ends) = (amounts[day - 1] != amounts[day], amounts[day + 1] != amounts[day])
+    if begins { text.add(", {day}") } else if ends { text.add("-{day}") }
+    if ends and amounts[day] < 8 { text.add(" ({in_days(amounts[day])})") }
+  }
+
+  text.trim_prefix(", ")
+}
+
+fn expected_stretching(scheme: Scheme, plan: Plan, expected: StretchModel) -> List<Text> {
+  var rows = List<Text>()
+  for Month { month, .. } in expected.months {
+    for who, parent in plan.parents {
+      for at, level in scheme.levels {
+        var amounts = [0; 33]
+        for added in expected.added {
+          if added.date.year_month() == month and added.who == who and added.level == at {
+            amounts[added.date.day] = added.amount
+          }
+        }
+
+        whose = "{month}|{parent.name}|{level.name}"
+        if amounts.sum() > 0 {
+          rows.push("{whose}|{in_days(amounts.sum())}|{expected_runs(amounts)}")
+        }
+      }
+    }
+  }
+
+  var lines = titled("Days added by stretching", "month|parent|level|days|dates", rows)
+  from = plan.stretch?.from else plan.born
+  months = expected.months.filter(each => each.month.last_day() >= from)
+  lowest = months.filter(each => months.all(other => each.total() <= other.total()))[0]
+  lines.push("Lowest month: {lowest.month}, at {lowest.total()}")
+  if plan.stretch?.monthly_income is some(enough) {
+    under = months.filter(each => each.total() < enough).map(each => "{each.month}").join(", ")
+    lines.push("Months under {enough}: {if under == "" { "none" } else { under }}")
+  }
+
+  lines
+}
+
+test "a stretched report has the model's days, and the gaps and notices that it had" (seed: u64) {
+  (scheme, plan) = random_stretching_family(seed)
+  (report, stretched) = (render(scheme, plan, Overview(scheme, plan)), StretchModel(scheme, plan))
+  expected = Model(scheme, stretched.plan)
+  expect report.split_text("\n\n").size == 7
+  expect shown(report, 0) == expected_balance(scheme, plan, expected)
+  expect shown(report, 1) == expected_refusals(scheme, stretched.plan, expected)
+  expect shown(report, 2) == expected_gaps(plan, Model(scheme, plan))
+  expect shown(report, 3) == expected_expiries(scheme, expected)
+  expect shown(report, 4) == expected_notices(scheme, plan)
+  expect shown(report, 5) == expected_income(scheme, stretched.plan, expected)
+  expect shown(report, 6) == expected_stretching(scheme, plan, stretched)
 }
 
 // By the example's report, Elin draws 173 income days and 12 flat ones, and Jonas draws 142 1/2.

@@ -5,6 +5,7 @@ import ./income { Month }
 import ./notice { Notice, counted_back, is_away, is_in_time, period_for }
 import ./plan { Plan }
 import ./scheme { Scheme }
+import ./stretch { Stretched }
 import ./timeline { Timeline, ages_fit_calendar, lay_out }
 
 pub data Overview {
@@ -12,6 +13,7 @@ pub data Overview {
   months: List<Month>,
   gaps: List<Gap>,
   notices: List<Notice>,
+  stretched: Stretched?,  // If the plan has a `stretch`, all the above is of the stretched plan.
 }
 
 // A plan that asks for more than the scheme gives is no failure: its days have refusals.
@@ -28,8 +30,17 @@ pub fn Overview.new(scheme: Scheme, plan: Plan) -> Overview {
     }
   }
 
-  // So all that's claimed of these two functions holds of the overview.
-  claim if succeeds { result.timeline == lay_out(scheme, plan) }
+  // So all that's claimed of these three functions holds of the overview.
+  claim if succeeds { (result.stretched is none) == (plan.stretch is none) }
+  claim if succeeds {
+    if result.stretched is some(stretched) {
+      identical(stretched, Stretched(scheme, plan))
+        and result.timeline == lay_out(scheme, stretched.plan)
+    } else {
+      result.timeline == lay_out(scheme, plan)
+    }
+  }
+
   claim if succeeds { result.notices == notice.notices(scheme.notice, plan) }
 
   // Whichever day a parent is away, a notice names it, and is due in time for their employer.
@@ -86,7 +97,9 @@ pub fn Overview.new(scheme: Scheme, plan: Plan) -> Overview {
     }
   }
 
-  timeline = lay_out(scheme, plan)
+  // Stretching changes nobody's hours, so only the timeline needs the stretched plan.
+  stretched: Stretched? = if plan.stretch is none { none } else { Stretched(scheme, plan) }
+  timeline = lay_out(scheme, if stretched is some(done) { done.plan } else { plan })
   prove every date: Date {
     if plan.born <= date < plan.preschool {
       timeline.days.get(time.days_between(plan.born, date)) is some(day) and day.date == date
@@ -95,5 +108,5 @@ pub fn Overview.new(scheme: Scheme, plan: Plan) -> Overview {
 
   months = income.by_month(scheme.levels, plan, timeline.days)
   gaps = care.gaps(timeline.days, plan.preschool)
-  Overview { timeline, months, gaps, notices: notice.notices(scheme.notice, plan) }
+  Overview { timeline, months, gaps, notices: notice.notices(scheme.notice, plan), stretched }
 }

@@ -1,8 +1,9 @@
 // Compares the library with the model, on random families.
 import random
-import ./families { later, random_family }
+import ./families { later, random_family, random_stretching_family }
 import ./model { Model }
 import ./plan { Leave, Period }
+import ./stretch_model { remaining }
 
 test "the days, the gaps and the balance match the model's" (seed: u64) {
   (scheme, plan) = random_family(seed)
@@ -103,6 +104,30 @@ test "vacation is time at home with no leave, and never lowers a month's salary"
   expect overview.timeline.days.size == before.timeline.days.size
   for at, month in overview.months {
     for who, own in month.parents { expect own.salary >= before.months[at].parents[who].salary }
+  }
+}
+
+test "stretching costs no leave and no kept days, and changes no salary, gap or notice" (
+  seed: u64,
+) {
+  (scheme, plan) = random_stretching_family(seed)
+  (before, after) = (Overview(scheme, Plan { ..plan, stretch: none }), Overview(scheme, plan))
+  (some(asked), some(stretched)) = (plan.stretch, after.stretched) else panic("it has a stretch")
+  expect Overview(scheme, stretched.plan) == Overview { ..after, stretched: none }
+  expect after.gaps == before.gaps and after.notices == before.notices
+  for at, month in after.months {
+    for who, own in month.parents { expect own.salary == before.months[at].parents[who].salary }
+  }
+
+  for at, day in after.timeline.days {
+    for who, own in day.parents {
+      was = before.timeline.days[at].parents[who]
+      expect own.paid >= was.paid and (own.refusal?.amount else 0) <= (was.refusal?.amount else 0)
+    }
+  }
+
+  for level, days in asked.keep {
+    expect remaining(after.timeline, level) >= min(remaining(before.timeline, level), days * 8)
   }
 }
 

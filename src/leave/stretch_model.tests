@@ -18,6 +18,7 @@ pub type Event =
   | frees_leave
 
 pub data StretchModel {
+  plan: Plan,  // With a period for each date.
   added: List<Addition>,
   timeline: Timeline,
   months: List<Month>,
@@ -75,7 +76,7 @@ pub fn StretchModel.new(scheme: Scheme, original: Plan) -> StretchModel {
     Addition { date: each.date, who: each.who, level: each.level, amount: each.added }
   })
 
-  StretchModel { added, timeline: laid_out, months, events }
+  StretchModel { plan, added, timeline: laid_out, months, events }
 }
 
 fn Unpaid.is_to_try_in(self, month: Month) -> Bool {
