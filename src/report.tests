@@ -260,14 +260,19 @@ test "a July of vacation in the middle of leave draws no days, and has its whole
   expect july == ["2028-07|0|0.00|41000.00|0|0.00|34500.00|75500.00"]
 }
 
-// Three weeks of June 2027, when a day of leave pays 800 kronor and costs 2,000 in salary.
+// By default three weeks of June 2027, when a day of leave pays 800 kronor and costs 2,000 in
+// salary.
 data June {
   days: Str = `"reserved_days_each": 10, "shared_days": 20`,
+  more_levels: Str = "",
   together: Int = 5,
+  deadlines: Str = "",
   employers: Str = `{}`,
+  preschool: Str = "2027-06-28",
   holidays: Str = "",
   elin: Worker,
   jonas: Worker = Worker {},
+  stretch: Str = "",
 }
 
 data Worker { employer: Str = "Klang", days_off: Str = "", leave: Text = "" }
@@ -287,12 +292,13 @@ fn Worker.written(self, name: Str) -> Text {
 
 fn June.report(self) -> Text {
   scheme = """
-    \{"levels": [\{"name": "income", {@days}, "pay": \{"daily_minimum": 800}}],
-      "together": \{"days": {@together}, "before_age_months": 15}, "deadlines": [],
+    \{"levels": [\{"name": "income", {@days}, "pay": \{"daily_minimum": 800}}{@more_levels}],
+      "together": \{"days": {@together}, "before_age_months": 15}, "deadlines": [{@deadlines}],
       "notice": \{"usual": \{"months": 2}, "employers": {@employers}}}
     """
+  stretch = if @stretch == "" { "" } else { "\"stretch\": {@stretch}," }
   plan = """
-    \{"born": "2027-06-07", "preschool": "2027-06-28", "holidays": [{@holidays}],
+    \{"born": "2027-06-07", "preschool": "{@preschool}", "holidays": [{@holidays}], {stretch}
       "parents": [{@elin.written("Elin")}, {@jonas.written("Jonas")}]}
     """
   report_from(scheme, plan)
@@ -427,6 +433,111 @@ test "every name in a warning has its control characters made harmless" {
   plan = example_plan.replace("Elin", `C\u001bD`).replace("Klang Hörsel AB", `E\u202eF`)
   expect shown(report_from(scheme, plan), 4)[7].replace("\u{fffd}", "?")
     == `C?D gets the usual notice: the scheme lists "A?B", but not "E?F".`
+}
+
+// Elin is home unpaid for the rest of June and all of July.
+fn unpaid_summer(stretch: Str) -> June {
+  leave = `{"from": "2027-06-07", "to": "2027-07-31", "weeks": [{"mon-fri": {"unpaid": 1}}]}`
+  June { preschool: "2027-08-01", elin: Worker { leave }, stretch }
+}
+
+test "stretching stops at the first eighth that makes a month's income enough" {
+  report = unpaid_summer(`{"monthly_income": 54250}`).report()
+  expect shown(report, 0)[4] == "income|either|20|5 3/4|0|14 1/4|0"
+  expect shown(report, 4)[2..] == ["2027-04-07|Elin|Klang|2 months|2027-06-07|2027-07-30"]
+  expect report.ends_with("""
+    2027-06       2 7/8   2300.00  8000.00            0     0.00  44000.00  54300.00
+    2027-07      12 7/8  10300.00     0.00            0     0.00  44000.00  54300.00
+
+    Days added by stretching
+    month    parent  level     days  dates
+    2027-06  Elin    income   2 7/8  7-8, 9 (7/8)
+    2027-07  Elin    income  12 7/8  1-2, 5-9, 12-16, 19 (7/8)
+    Lowest month: 2027-06, at 54300.00
+    Months under 54250.00: none
+
+    """)
+}
+
+test "with no income to stop at, stretching evens the months out until the days are gone" {
+  family = June { ..unpaid_summer(`{}`), days: `"reserved_days_each": 10, "shared_days": 5` }
+  expect shown(family.report(), 6)[2..] == [
+    "2027-06|Elin|income|2 1/2|7-8, 9 (1/2)",
+    "2027-07|Elin|income|12 1/2|1-2, 5-9, 12-16, 19 (1/2)",
+    "Lowest month: 2027-06, at 54000.00",
+  ]
+}
+
+test "stretching leaves the shared days that the other parent's later leave needs" {
+  family = June {
+    ..unpaid_summer(`{"monthly_income": 60000}`),
+    preschool: "2027-09-01",
+    jonas: Worker { leave: paid_weekdays("2027-08-01", "2027-08-31") },
+  }
+
+  expect shown(family.report(), 1) == ["Planned days that won't be paid: none"]
+  expect shown(family.report(), 6)[2..] == [
+    "2027-06|Elin|income|4|7-10",
+    "2027-07|Elin|income|14|1-2, 5-9, 12-16, 19-20",
+    "Lowest month: 2027-06, at 55200.00",
+    "Months under 60000.00: 2027-06, 2027-07",
+  ]
+}
+
+test "stretching begins at from, passes over vacation, and saves the days to keep" {
+  var family =
+    unpaid_summer(`{"from": "2027-07-07", "keep": {"income": 33}, "monthly_income": 62000}`)
+  family.elin.days_off = `"2027-07-12..2027-07-16"`
+  expect shown(family.report(), 6)[2..] == [
+    "2027-07|Elin|income|7|7-9, 19-22",
+    "Lowest month: 2027-07, at 59600.00",
+    "Months under 62000.00: 2027-07",
+  ]
+}
+
+test "stretching takes the best paid leave first, and keeps to the days together" {
+  leave = `{"from": "2027-06-07", "to": "2027-06-27", "weeks": [{"mon-fri": {"unpaid": 1}, `
+    + `"sat-sun": {"paid": 0.5, "unpaid": 0.5, "level": "flat"}}]}`
+  flat = `, {"name": "flat", "reserved_days_each": 0, "shared_days": 10, `
+    + `"pay": {"daily_minimum": 200}}`
+  report = June {
+    more_levels: flat,
+    together: 3,
+    elin: Worker { leave },
+    jonas: Worker { leave: paid_weekdays("2027-06-07", "2027-06-13") },
+    stretch: `{"monthly_income": 63250}`,
+  }.report()
+
+  expect shown(report, 0)[8] == "Taken together: 3 of 3"
+  expect shown(report, 6)[2..] == [
+    "2027-06|Elin|income|13|7-9, 14-18, 21-25",
+    "2027-06|Elin|flat|1 1/4|12-13 (1/2), 19 (1/4)",
+    "Lowest month: 2027-06, at 63250.00",
+    "Months under 63250.00: none",
+  ]
+}
+
+test "days that would expire are drawn, even where fewer remain than were to be kept" {
+  report = June {
+    ..unpaid_summer(`{"keep": {"income": 8}}`),
+    days: `"reserved_days_each": 0, "shared_days": 20`,
+    deadlines: `{"age_months": 1, "keep_days": 6}`,
+  }.report()
+
+  expect shown(report, 0)[4] == "income|either|20|14|0|6|0"
+  expect shown(report, 6)[2..] == [
+    "2027-06|Elin|income|10|7-11, 14-18",
+    "2027-07|Elin|income|4|1-2, 5-6",
+    "Lowest month: 2027-07, at 47200.00",
+  ]
+}
+
+test "nothing is added to a month that has just enough" {
+  expect shown(unpaid_summer(`{"monthly_income": 44000}`).report(), 6) == [
+    "Days added by stretching: none",
+    "Lowest month: 2027-07, at 44000.00",
+    "Months under 44000.00: none",
+  ]
 }
 
 expect [1, 11, 12, 13, 24].map(months => age_text(months))

@@ -4,8 +4,8 @@ import scan
 import time { Date }
 import unicode
 import ./notation { Dates, Fraction, read_weekdays }
-import ./plan { Leave, Parent, Period, Periods, Plan, Rota }
-import ./scheme { Level, Scheme, employer_key }
+import ./plan { Leave, Parent, Period, Periods, Plan, Rota, Stretch, max_stretched_dates }
+import ./scheme { Level, Scheme, WholeDays, employer_key }
 import ./units { Amount, Portion, full_day }
 
 // Says what's wrong with a file, and where.
@@ -16,6 +16,7 @@ data WrittenPlan {
   preschool: Date,
   holidays: List<Dates> = [],
   parents: [WrittenParent; 2],
+  stretch: WrittenStretch?,
 }
 
 WrittenPlan is Json
@@ -38,6 +39,8 @@ data WrittenLeave {
   level: Text?,
 }
 
+data WrittenStretch { monthly_income: Amount?, keep: Map<Text, WholeDays> = Map(), from: Date? }
+
 pub fn read_scheme(text: Str) -> Scheme {
   scheme = decode<Scheme>(text)
   refuse_repeats("level", scheme.levels.map(level => level.name), unicode.name_key)
@@ -53,7 +56,37 @@ pub fn read_plan(text: Str, scheme: Scheme) -> Plan {
     read_parent(parent, written, scheme.levels) catch e { fail e.inside(parent.name) }
   })
 
-  Plan { born: written.born, preschool: written.preschool, parents: [parents[0], parents[1]] }
+  var plan = Plan {
+    born: written.born,
+    preschool: written.preschool,
+    parents: [parents[0], parents[1]],
+  }
+
+  if written.stretch is some(stretch) {
+    plan.stretch = read_stretch(stretch, plan, scheme.levels) catch e { fail e.inside("stretch") }
+  }
+
+  plan
+}
+
+fn read_stretch(written: WrittenStretch, plan: Plan, levels: [Level]) -> Stretch {
+  if plan.date_count() > max_stretched_dates {
+    (count, limit) = (plan.date_count().with_commas(), max_stretched_dates.with_commas())
+    fail invalid("the plan has {count} dates, and at most {limit} can be stretched")
+  }
+
+  if written.from is some(from) and not plan.has_date(from) {
+    fail invalid("{from} is outside the plan's dates, {plan.born} to {plan.last_day()}")
+      .inside("from")
+  }
+
+  var keep = Map<Size, WholeDays>()
+  for name, days in written.keep {
+    level = read_level(name, levels) catch e { fail e.inside("keep") }
+    keep[level] = days
+  }
+
+  Stretch { monthly_income: written.monthly_income, keep, from: written.from }
 }
 
 fn read_parent(written: WrittenParent, family: WrittenPlan, levels: [Level]) -> Parent {
@@ -116,9 +149,12 @@ fn read_leave(written: WrittenLeave, levels: [Level]) -> Leave {
   (paid, unpaid) = (written.paid.eighths, written.unpaid.eighths)
   if paid + unpaid > full_day { fail invalid("paid and unpaid leave exceed one day") }
   name = written.level else return Leave { paid, unpaid }
-  level = levels.find_where(each => each.name == name)
+  Leave { paid, unpaid, level: read_level(name, levels) }
+}
+
+fn read_level(name: Str, levels: [Level]) -> Size {
+  levels.find_where(each => each.name == name)
     else fail invalid("the scheme has no level \"{name}\"")
-  Leave { paid, unpaid, level }
 }
 
 // A weekday that a week doesn't name gets `unnamed`.

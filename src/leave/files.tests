@@ -28,7 +28,7 @@ test "the example is read into eighths" {
 }
 
 test "a random family reads back from its files" (seed: u64) {
-  family = WrittenFamily(seed)
+  family = WrittenFamily(seed, has_stretch: each(false, true))
   expect read_scheme(family.scheme_json) == family.scheme
   expect read_plan(family.plan_json, family.scheme) == family.plan
 }
@@ -92,6 +92,37 @@ test "mistakes in a parent are named" {
     == "Jonas: work: several weeks need a first_work_week"
   expect plan_problem(`[{"mon-fri": 1}]`, `[{"mon": 1}, {"tue": 1}, {"wed": 1}]`)
     == "Elin: work: several weeks need a first_work_week"
+}
+
+fn stretch_problem(stretch: Str, preschool: Str = "2028-10-16") -> Text {
+  plan_problem(`"2028-10-16"`, "\"{preschool}\", \"stretch\": {stretch}")
+}
+
+test "mistakes in a stretch are named" {
+  expect stretch_problem(`{"keep": {"inkomst": 5}}`)
+    == `stretch: keep: the scheme has no level "inkomst"`
+  expect stretch_problem(each(`{"keep": {"flat": -1}}`, `{"keep": {"flat": 10000001}}`))
+    == `line 3: "stretch.keep.*, line 3": must be 0 to 10000000`
+  expect stretch_problem(`{"keep": {"flat": 1.5}}`)
+    == `line 3: "stretch.keep.*, line 3": must be a whole number`
+  expect stretch_problem(each(`{"monthly_income": -1}`, `{"monthly_income": 1000000000001}`))
+    == `line 3: "stretch.monthly_income": must be 0 to 1000000000000`
+  expect stretch_problem(`{"kep": {}}`).contains("kep isn't allowed here")
+}
+
+test "a stretch begins on one of the plan's dates, which may go on after preschool has begun" {
+  preschool = each("2028-10-16", "2028-01-01")
+  expect stretch_problem(`{"from": "2027-06-07"}`, preschool) == "nothing"
+  expect stretch_problem(`{"from": "2028-10-15"}`, preschool) == "nothing"
+  outside = each("2027-06-06", "2028-10-16")
+  expect stretch_problem("\{\"from\": \"{outside}\"}", preschool)
+    == "stretch: from: {outside} is outside the plan's dates, 2027-06-07 to 2028-10-15"
+}
+
+test "a plan with a stretch has at most 5,000 dates" {
+  expect stretch_problem(`{}`, preschool: "2041-02-13") == "nothing"
+  expect stretch_problem(`{}`, preschool: "2041-02-14")
+    == "stretch: the plan has 5,001 dates, and at most 5,000 can be stretched"
 }
 
 test "a salary can be for working every other week" {

@@ -2,14 +2,14 @@
 // same thing. It shares no types with the readers.
 import random { Rng }
 import time { Date }
-import ./families { later, random_family }
-import ./plan { Leave, Parent, Period, Plan }
+import ./families { later, random_family, random_stretching_family }
+import ./plan { Leave, Parent, Period, Plan, Stretch }
 import ./scheme { Level, NoticePeriod, Scheme }
 
 pub data WrittenFamily { scheme: Scheme, plan: Plan, scheme_json: Text, plan_json: Text }
 
-pub fn WrittenFamily.new(seed: u64) -> WrittenFamily {
-  (scheme, drawn) = random_family(seed)
+pub fn WrittenFamily.new(seed: u64, has_stretch: Bool = false) -> WrittenFamily {
+  (scheme, drawn) = if has_stretch { random_stretching_family(seed) } else { random_family(seed) }
   var plan = drawn, rng = random.new(seed)
   for edit parent in plan.parents {
     // A file can't give a salary to someone who never works.
@@ -88,6 +88,16 @@ fn plan_text(edit rng: Rng, plan: Plan, levels: [Level]) -> Text {
     ("preschool", quoted("{plan.preschool}")),
     ("holidays", dates_text(plan.parents[0].holidays)),
     ("parents", array(plan.parents.map(each => parent_text(edit rng, each, plan.born, levels)))),
+    ("stretch", if plan.stretch is some(asked) { stretch_text(asked, levels) } else { "" }),
+  ])
+}
+
+fn stretch_text(asked: Stretch, levels: [Level]) -> Text {
+  keep = asked.keep.map((level, days) => (levels[level].name, "{days}"))
+  object([
+    ("monthly_income", if asked.monthly_income is some(enough) { "{enough}" } else { "" }),
+    ("keep", if keep.is_empty() { "" } else { object(keep) }),
+    ("from", if asked.from is some(from) { quoted("{from}") } else { "" }),
   ])
 }
 
