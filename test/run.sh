@@ -22,6 +22,9 @@ examples=$(dirname "$0")/../examples
 expect_exit 0 "$PROGRAM" "$examples/scheme.json" "$examples/plan.json"
 diff "$examples/report.txt" out
 
+expect_exit 0 "$PROGRAM" "$examples/scheme.json" "$examples/stretch.json"
+diff "$examples/stretch_report.txt" out
+
 expect_exit 2 "$PROGRAM" "$examples/scheme.json" missing
 expect_text err 'no such file or folder'
 
