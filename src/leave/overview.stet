@@ -1,12 +1,14 @@
 // The library's entry point: everything that there is to show about one plan.
+part proofs/overview
+
 import time { Date }
 import ./care { Gap }
 import ./income { Month }
 import ./notice { Notice, counted_back, is_away, is_in_time, period_for }
 import ./plan { Plan }
 import ./scheme { Scheme }
-import ./stretch { Stretched }
-import ./timeline { Timeline, ages_fit_calendar, lay_out }
+import ./stretch { Stretched, is_stretch_of }
+import ./timeline { Day, Timeline, ages_fit_calendar, lay_out }
 
 pub data Overview {
   timeline: Timeline,
@@ -100,6 +102,11 @@ pub fn Overview.new(scheme: Scheme, plan: Plan) -> Overview {
   // Stretching changes nobody's hours, so only the timeline needs the stretched plan.
   stretched: Stretched? = if plan.stretch is none { none } else { Stretched(scheme, plan) }
   timeline = lay_out(scheme, if stretched is some(done) { done.plan } else { plan })
+  proof follows_original(
+    timeline.days,
+    if stretched is some(done) { done.plan } else { plan },
+    plan,
+  )
   prove every date: Date {
     if plan.born <= date < plan.preschool {
       timeline.days.get(time.days_between(plan.born, date)) is some(day) and day.date == date
@@ -108,5 +115,15 @@ pub fn Overview.new(scheme: Scheme, plan: Plan) -> Overview {
 
   months = income.by_month(scheme.levels, plan, timeline.days)
   gaps = care.gaps(timeline.days, plan.preschool)
-  Overview { timeline, months, gaps, notices: notice.notices(scheme.notice, plan), stretched }
+  notices = notice.notices(scheme.notice, plan)
+  prove every who, parent in plan.parents {
+    every date: Date {
+      if is_away(parent, date) {
+        any shown in notices { shown.who == who and shown.from <= date <= shown.to }
+      }
+    }
+  }
+
+  proof notices_are_in_time(notices, scheme, plan)
+  Overview { timeline, months, gaps, notices, stretched }
 }

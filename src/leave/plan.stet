@@ -110,18 +110,56 @@ pub fn Parent.day(self, date: Date) -> PlannedDay {
   PlannedDay { leave, usual, salaried, worked: if is_home { 0 } else { salaried } }
 }
 
+// The two differ only in that `amount` of the other's unpaid leave is paid.
+pub spec fn Leave.pays_more_than(self, other: Leave, amount: Int) -> Bool {
+  @paid == other.paid + amount and @unpaid == other.unpaid - amount and @level == other.level
+}
+
+pub spec fn PlannedDay.pays_more_than(self, other: PlannedDay, amount: Int) -> Bool {
+  @leave.pays_more_than(other.leave, amount)
+    and (@usual, @salaried, @worked) == (other.usual, other.salaried, other.worked)
+}
+
+pub spec fn Parent.has_periods_like(self, other: Parent) -> Bool {
+  @periods.size == other.periods.size and every at, period in @periods {
+    period.from == other.periods[at].from and period.to == other.periods[at].to
+  }
+}
+
 // Returns the parent with this much of each date's unpaid leave taken paid. Every period keeps its
 // dates, since each has a notice of its own.
 pub fn Parent.with_paid(self, added: Map<Date, Portion>) -> Parent {
   require every date, amount in added { amount <= @day(date).leave.unpaid }
+  claim identical(result, Parent { ..self, periods: result.periods })
+  claim result.has_periods_like(self)
+  claim every date: Date {
+    result.day(date).pays_more_than(@day(date), added.get(date) else 0)
+  }
 
   Parent { ..self, periods: @periods.map(period => period.with_paid(added)) }
 }
 
 // Any week may now differ from the others, so they're all written out and none comes round again.
 fn Period.with_paid(self, added: Map<Date, Portion>) -> Period {
+  claim result.from == @from and result.to == @to
+  claim every date: Date {
+    if @from <= date <= @to {
+      result.leave.on(date).pays_more_than(@leave.on(date), added.get(date) else 0)
+    }
+  }
+
   var weeks = List.filled(@week_of(@to) + 1, [Leave {}; 7])
-  for date in @from.through(@to) {
+  for done, date in @from.through(@to) {
+    invariant weeks.size == @week_of(@to) + 1
+    invariant every earlier: Date {
+      if 0 <= time.days_between(@from, earlier) < done {
+        weeks[@week_of(earlier)][earlier.weekday() - 1].pays_more_than(
+          @leave.on(earlier),
+          added.get(earlier) else 0,
+        )
+      }
+    }
+
     weeks[@week_of(date)][date.weekday() - 1] = @leave.on(date).with_paid(added.get(date) else 0)
   }
 

@@ -4,6 +4,7 @@ import ./draft { Draft, Place }
 import ./ledger { Ledger }
 import ./plan { Plan, Stretch, max_stretched_dates }
 import ./scheme { Scheme }
+import ./timeline { ages_fit_calendar }
 import ./units { Portion, Who, full_day }
 
 pub data Stretched {
@@ -14,19 +15,77 @@ pub data Stretched {
 // Unpaid leave that's now paid. `level` is a position in the scheme's levels.
 pub data Addition { date: Date, who: Who, level: Size, amount: Portion }
 
+// How much more paid leave a parent has planned for a date.
+spec fn added_on(date: Date, who: Who, stretched: Plan, original: Plan) -> Int {
+  stretched.parents[who].day(date).leave.paid - original.parents[who].day(date).leave.paid
+}
+
+pub spec fn is_stretch_of(stretched: Plan, original: Plan) -> Bool {
+  opaque
+  stretched.born == original.born
+    and stretched.preschool == original.preschool
+    and stretched.last_day() == original.last_day()
+    and every who in 0..2 {
+      every date: Date {
+        amount = added_on(date, who, stretched, original)
+        amount >= 0
+          and stretched.parents[who].day(date)
+            .pays_more_than(original.parents[who].day(date), amount)
+      }
+    }
+}
+
 // A plan with no `stretch` stays as it is.
 pub fn Stretched.new(scheme: Scheme, plan: Plan) -> Stretched {
   require plan.fits_levels(scheme.levels.size)
   require plan.stretch is none or plan.date_count() <= max_stretched_dates
   require if plan.stretch?.from is some(from) { plan.has_date(from) }
+  claim succeeds == (plan.stretch is none or ages_fit_calendar(scheme, plan.born))
+
+  // The plan keeps its dates and everyone's hours, and only unpaid leave becomes paid.
+  claim if succeeds { is_stretch_of(result.plan, plan) }
+
+  // The list has all that was added, and nothing else.
+  claim if succeeds {
+    every each in result.added {
+      each.amount == added_on(each.date, each.who, result.plan, plan)
+        and each.level == plan.parents[each.who].day(each.date).leave.level
+    }
+  }
+
+  claim if succeeds {
+    every date in plan.born.through(plan.last_day()) {
+      every who in 0..2 {
+        added_on(date, who, result.plan, plan) == 0
+          or result.added.any(each => each.date == date and each.who == who)
+      }
+    }
+  }
 
   stretch = plan.stretch else return Stretched { plan, added: [] }
   chosen = choose(scheme, plan, stretch)
-  parents = [plan.parents[0].with_paid(chosen[0]), plan.parents[1].with_paid(chosen[1])]
-  Stretched {
-    plan: Plan { born: plan.born, preschool: plan.preschool, parents },
-    added: additions(plan, chosen),
+  Stretched { plan: with_paid(plan, chosen), added: additions(plan, chosen) }
+}
+
+fn with_paid(plan: Plan, chosen: [Map<Date, Portion>; 2]) -> Plan {
+  claim is_stretch_of(result, plan)
+  claim every who in 0..2 {
+    every date: Date {
+      added_on(date, who, result, plan) == (chosen[who].get(date) else 0)
+    }
   }
+
+  parents = [plan.parents[0].with_paid(chosen[0]), plan.parents[1].with_paid(chosen[1])]
+  changed = Plan { born: plan.born, preschool: plan.preschool, parents }
+  proof ends_alike(changed, plan)
+  changed
+}
+
+proof fn ends_alike(one: Plan, other: Plan) {
+  require one.preschool == other.preschool
+  require one.parents[0].has_periods_like(other.parents[0])
+  require one.parents[1].has_periods_like(other.parents[1])
+  claim one.last_day() == other.last_day()
 }
 
 // One parent's unpaid leave on one date, which is still to try.
@@ -34,6 +93,8 @@ data Candidate { date: Date, place: Place, unpaid: Portion }
 
 // Returns how much each parent should add on each date.
 fn choose(scheme: Scheme, plan: Plan, stretch: Stretch) -> [Map<Date, Portion>; 2] {
+  claim succeeds == ages_fit_calendar(scheme, plan.born)
+
   var draft = Draft(scheme, plan), chosen = [Map<Date, Portion>(), Map<Date, Portion>()]
   var to_try = List.filled_by(draft.months.size, month => {
     candidates_in(month, draft, plan, stretch.from else plan.born)
@@ -80,6 +141,17 @@ fn keeps_enough(stretch: Stretch, before: Ledger, after: Ledger) -> Bool {
 }
 
 fn additions(plan: Plan, chosen: [Map<Date, Portion>; 2]) -> List<Addition> {
+  claim every each in result {
+    chosen[each.who].get(each.date) == each.amount
+      and each.level == plan.parents[each.who].day(each.date).leave.level
+  }
+
+  claim every date in plan.born.through(plan.last_day()) {
+    every who in 0..2 {
+      if chosen[who].has(date) { result.any(each => each.date == date and each.who == who) }
+    }
+  }
+
   var found = List<Addition>()
   for date in plan.born.through(plan.last_day()) {
     for who, parent in plan.parents {

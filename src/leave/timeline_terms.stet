@@ -144,7 +144,7 @@ spec fn takes_the_excess(expiries: [Expiry], entitlement: Int, days: [Day]) -> B
 }
 
 // All that was planned as paid is either paid or refused, at the level that it names.
-spec fn ParentDay.accounts_for(self, planned: PlannedDay) -> Bool {
+pub spec fn ParentDay.accounts_for(self, planned: PlannedDay) -> Bool {
   @level == planned.leave.level
     and if @refusal is some(refusal) {
       refusal.amount > 0 and @paid + refusal.amount == planned.leave.paid
