@@ -1,10 +1,12 @@
 // Chooses which unpaid leave to take paid, by the fixed rule that README.md gives.
+part proofs/stretch
+
 import time { Date }
 import ./draft { Draft, Place }
 import ./ledger { Ledger }
 import ./plan { Plan, Stretch, max_stretched_dates }
 import ./scheme { Scheme }
-import ./timeline { ages_fit_calendar }
+import ./timeline { ParentDay, Timeline, ages_fit_calendar, lay_out }
 import ./units { Portion, Who, full_day }
 
 pub data Stretched {
@@ -62,10 +64,52 @@ pub fn Stretched.new(scheme: Scheme, plan: Plan) -> Stretched {
     }
   }
 
+  // Neither parent is paid less on any date, and all that was added is paid on top of that.
+  claim if succeeds and plan.stretch is not none {
+    (before, after) = (lay_out(scheme, plan), lay_out(scheme, result.plan))
+    after.days.size == before.days.size and every at, day in before.days {
+      every who in 0..2 {
+        after.days[at].parents[who].paid
+          >= day.parents[who].paid + added_on(day.date, who, result.plan, plan)
+      }
+    }
+  }
+
+  // A level ends with the days that it was to keep, or else with no fewer than it would have had.
+  claim if succeeds and plan.stretch is some(asked) {
+    (before, after) = (lay_out(scheme, plan).ledger, lay_out(scheme, result.plan).ledger)
+    every level, days in asked.keep {
+      after.accounts[level].unspent() >= days * 8
+        or after.accounts[level].unspent() >= before.accounts[level].unspent()
+    }
+  }
+
   stretch = plan.stretch else return Stretched { plan, added: [] }
   chosen = choose(scheme, plan, stretch)
-  Stretched { plan: with_paid(plan, chosen), added: additions(plan, chosen) }
+  stretched = with_paid(plan, chosen)
+
+  // The draft isn't proved to agree with lay_out, so its answer is checked.
+  (was, now) = (lay_out(scheme, plan), lay_out(scheme, stretched))
+  if not refuses_no_more(was, now) or not keeps_enough(stretch, was.ledger, now.ledger) {
+    panic("stretching never costs paid leave or kept days")
+  }
+
+  proof pays_what_was_added(was, now, plan, stretched)
+  Stretched { plan: stretched, added: additions(plan, chosen) }
 }
+
+// Says whether neither parent is refused more leave on any date than before.
+fn refuses_no_more(before: Timeline, after: Timeline) -> Bool {
+  for at, day in before.days {
+    for who, own in day.parents {
+      if refused(after.days[at].parents[who]) > refused(own) { return false }
+    }
+  }
+
+  true
+}
+
+fn refused(day: ParentDay) -> Portion { day.refusal?.amount else 0 }
 
 fn with_paid(plan: Plan, chosen: [Map<Date, Portion>; 2]) -> Plan {
   claim is_stretch_of(result, plan)
@@ -79,13 +123,6 @@ fn with_paid(plan: Plan, chosen: [Map<Date, Portion>; 2]) -> Plan {
   changed = Plan { born: plan.born, preschool: plan.preschool, parents }
   proof ends_alike(changed, plan)
   changed
-}
-
-proof fn ends_alike(one: Plan, other: Plan) {
-  require one.preschool == other.preschool
-  require one.parents[0].has_periods_like(other.parents[0])
-  require one.parents[1].has_periods_like(other.parents[1])
-  claim one.last_day() == other.last_day()
 }
 
 // One parent's unpaid leave on one date, which is still to try.

@@ -1,6 +1,7 @@
 import ./families { random_family, random_stretching_family }
+import ./plan { Leave }
+import ./samples { daily, family, on, small_scheme }
 import ./stretch_model { Event, StretchModel }
-import ./timeline { lay_out }
 
 test "stretching adds what the model does" (seed: u64) {
   (scheme, plan) = random_stretching_family(seed)
@@ -22,4 +23,33 @@ test "the random families reach the cases that stretching tells apart" {
   }
 
   expect reached == Set.of(Event.all)
+}
+
+test "the final check notices added leave that isn't paid, or that costs leave or kept days" {
+  // Jonas needs his own three days and three of the four shared ones.
+  jonas = daily("2027-02-15", "2027-02-20", Leave { paid: 8 })
+  before = lay_out(small_scheme(), family([], [jonas]))
+  (days, from) = (each(4, 5), each(10, 21))
+  elin = daily("2027-02-{from}", "2027-02-{from + days - 1}", Leave { paid: 8 })
+  after = lay_out(small_scheme(), family([elin], [jonas]))
+  expect refuses_no_more(before, after) == (days == 4)
+
+  keep = each(0, 1)
+  expect keeps_enough(Stretch { keep: Map.of_pairs([(0, keep)]) }, before.ledger, after.ledger)
+    == (keep == 0)
+}
+
+test "days drawn before a deadline can let it keep others, for leave that was refused" {
+  var plan = family(
+    [daily("2027-02-01", "2027-02-28", Leave { unpaid: 8 })],
+    [daily("2027-04-01", "2027-04-01", Leave { paid: 8, level: 1 })],
+  )
+
+  expect lay_out(small_scheme(), plan).days[59].parents[1].paid == 0
+  plan.stretch = Stretch {}
+  stretched = Stretched(small_scheme(), plan)
+  expect lay_out(small_scheme(), stretched.plan).days[59].parents[1].paid == 8
+  expect stretched.added == on("2027-02-01")
+    .through(on("2027-02-07"))
+    .map(date => { Addition { date, who: 0, level: 0, amount: 8 } })
 }
