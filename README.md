@@ -1,6 +1,6 @@
 # Two Parents' Leave Plan
 
-A library, with a small command, that lays two parents' leave over their work calendars. It shows the days drawn, the planned days that won't be paid, gaps in care before preschool, days about to expire, when to notify each employer, and monthly income before tax.
+A library, with a small command, that lays two parents' leave over their work calendars. It shows the days drawn, the planned days that won't be paid, gaps in care before preschool, days about to expire, when to notify each employer, and monthly income before tax. It can also choose which unpaid leave to take paid, so that the days last.
 
     stet build
     tmp/main examples/scheme.json examples/plan.json
@@ -19,7 +19,7 @@ The personnel office writes this. [examples/scheme.json](examples/scheme.json) r
 | `notice` | The `usual` notice, and that of any `employers` who differ, in `months`, `weeks` or `days`. An employer that isn't listed, or is misspelled, gets the usual notice. If the scheme lists any, the report says so under the notices. |
 
 ## The plan
-The parents write this, as in [examples/plan.json](examples/plan.json). It has the dates `born` and `preschool`, any `holidays` that both have off, and two `parents`:
+The parents write this, as in [examples/plan.json](examples/plan.json). It has the dates `born` and `preschool`, any `holidays` that both have off, an optional `stretch` (below), and two `parents`:
 
 | Field | Meaning |
 |-|-|
@@ -28,9 +28,42 @@ The parents write this, as in [examples/plan.json](examples/plan.json). It has t
 | `days_off` | Optional vacation. Like `holidays`, it lists dates or runs such as `"2028-07-31..2028-08-25"`. No holidays are built in. |
 | `leave` | Periods, each with `from`, `to` (included) and `weeks`, such as `[{"mon-wed,fri": {"paid": "3/4", "unpaid": "1/4"}}]`. Several weeks take turns, from the week of `from`. A day is drawn from the first level unless it names a `level`. |
 
-Every fraction is a whole number of eighths of a full working day. A parent works whatever of their usual hours fits beside `paid` and `unpaid`, so to stay home all day, make those add up to 1. To stretch the days, move time from `paid` to `unpaid`, and see what it does to the income.
+Every fraction is a whole number of eighths of a full working day. A parent works whatever of their usual hours fits beside `paid` and `unpaid`, so to stay home all day, make those add up to 1.
 
-Vacation stretches them too. On a date in their own `days_off`, even at a weekend, a parent is at home on their salary and has no leave, whatever a period says. The period's weeks keep taking turns, and it gets no longer. Leave on one of the `holidays` is drawn, and costs salary, as on any other day. A date that's in both lists is vacation.
+Vacation saves days. On a date in their own `days_off`, even at a weekend, a parent is at home on their salary and has no leave, whatever a period says. The period's weeks keep taking turns, and it gets no longer. Leave on one of the `holidays` is drawn, and costs salary, as on any other day. A date that's in both lists is vacation.
+
+## Stretching the days
+Write the time that you're home as `unpaid` leave, add `stretch` to the plan, and the report says which of it to take paid. [examples/stretch.json](examples/stretch.json) is the example family with all of its leave unpaid at the first level, and this line:
+
+    "stretch": {"monthly_income": 48447.18, "keep": {"income": 30}},
+
+Run it with:
+
+    tmp/main examples/scheme.json examples/stretch.json
+
+That prints [examples/stretch_report.txt](examples/stretch_report.txt). The family draws 182 1/2 days instead of 327 1/2, and its lowest month is no worse. The whole report is of the stretched plan, and it ends with what was added:
+
+    Days added by stretching
+    month    parent  level     days  dates
+    2027-06  Elin    income      18  7-11, 14-18, 21-25, 28-30
+    2027-06  Jonas   income  13 1/2  7-11, 14-18, 21-23, 24 (1/2)
+    ...
+    Lowest month: 2028-02, at 48481.53
+    Months under 48447.18: none
+
+| Optional field | Meaning |
+|-|-|
+| `monthly_income` | The family's total that is enough for a month. Months that fall short are listed, and the exit code is still 0. Without it, stretching adds all that it can. |
+| `keep` | Whole days to save at the plan's end, by level, counting reserved and shared days together. Days that would expire before then can be drawn even if fewer remain. |
+| `from` | One of the plan's dates, and the birth if left out. Nothing is added before it, and the last two lines begin with its month. |
+
+Unpaid leave becomes paid an eighth at a time, at that day's level, unless the level pays that parent nothing:
+
+1. Of the months with unpaid leave still to try, take the one with the lowest total, and the earliest on a tie. Stop if there's none, or if it has `monthly_income`.
+2. Try its leave with the highest daily rate. On a tie, take the earliest date, and then the parent who's listed first.
+3. Add the eighth if it would be paid, neither parent would be paid less leave on any date, and no level's remaining days would fall and end up under its `keep`. Otherwise that parent's date isn't tried again.
+
+This is a fixed rule, which may miss a better choice. A plan with `stretch` can have at most 5,000 dates.
 
 ## Limits
 - Plans have no clock times, and parents are assumed to stagger their hours. So two who both work mornings are shown no gap.
@@ -51,8 +84,20 @@ pub fn uncovered_dates(scheme_json: Str, plan_json: Str) -> List<Text> {
 }
 ```
 
+If the plan has a `stretch`, the overview is of the stretched plan, and its `stretched` has that `plan` and what was `added`. You can also ask for just those two:
+
+```stet
+import ./leave/plan { Plan, Stretch }
+import ./leave/scheme { Scheme }
+import ./leave/stretch { Addition, Stretched }
+
+pub fn leave_to_claim(scheme: Scheme, plan: Plan) -> List<Addition> {
+  Stretched(scheme, Plan { ..plan, stretch: Stretch { monthly_income: 52_000 } }).added
+}
+```
+
 ## What's proved
-The proofs are about the library, from a `Scheme` and a `Plan` to their `Overview`. It only fails if an age limit or a notice would fall outside the years 0 to 9999. For every scheme and plan that gets an answer:
+The proofs are about the library, from a `Scheme` and a `Plan` to their `Overview`. It only fails if an age limit or a notice would fall outside the years 0 to 9999. Leave that stretching adds counts below as leave that's planned as paid. For every scheme and plan that gets an answer:
 
 **Days**
 - Used, remaining and expired days are whole eighths, and add up to the scheme's entitlement, for each level's reserved and shared days. What a parent is counted as having used is what they were paid.
@@ -74,12 +119,19 @@ The proofs are about the library, from a `Scheme` and a `Plan` to their `Overvie
 - A notice begins and ends on such a day, never on vacation. It's due just one period before it begins, and is listed by that date.
 - A notice is marked as listed just when its employer is recognized as one in the scheme. The report's warning is only tested.
 
+**Stretching**
+- It only turns a date's unpaid leave into paid leave at the same level. The plan's dates stay the same, and so do each parent's worked and salaried hours on every date. That a month's salary is then the same is only tested.
+- The gaps and notices are those of the plan as it was written.
+- Each of the plan's dates that a parent gains leave on is listed, and each listed amount and level is what was added.
+- Three rules are checked on every call, by laying out both plans, and the program panics rather than break one. All that was added is paid. Neither parent is paid less leave on any date. Each level ends with its `keep`, or else with no fewer days than it would have had. That the check never fires is only tested.
+
 ## What's only tested
+- Which leave stretching chooses and when it stops, including `from` and `monthly_income`, and that its list is in order with nothing twice.
 - Reading the files and writing the report, so all that lies between the library and the command's user.
 - Each month's income, and its count of days drawn.
 - That no gap or notice is listed twice, that gaps are in order, and that each period has a notice of its own.
 - That nothing panics. Sums and indexes that aren't proved safe are checked at run time.
 
-Random families are compared with a plain model, day by day, deadline by deadline and notice by notice. They're also written to files and read back, and every cell of their reports is compared with the model. Other tests use worked examples, damaged files and a plan that spans 9,999 years.
+Random families are compared with a plain model, day by day, deadline by deadline and notice by notice. They're also written to files and read back, and every cell of their reports is compared with the model. Stretching is compared with a model that lays the whole plan out afresh for each eighth. Other tests use worked examples, damaged files, a plan that spans 9,999 years and a stretch of 5,000 dates.
 
-If you build a `Scheme` or a `Plan` in code, its ranges, the order of its periods and its levels are checked at run time, and a wrong one panics. The JSON readers refuse those with a message.
+If you build a `Scheme` or a `Plan` in code, its ranges, the order of its periods, its levels and the limits on `stretch` are checked at run time, and a wrong one panics. The JSON readers refuse those with a message.
