@@ -150,7 +150,6 @@ fn Period.with_paid(self, added: Map<Date, Portion>) -> Period {
 
   var weeks = List.filled(@week_of(@to) + 1, [Leave {}; 7])
   for done, date in @from.through(@to) {
-    invariant weeks.size == @week_of(@to) + 1
     invariant every earlier: Date {
       if 0 <= time.days_between(@from, earlier) < done {
         weeks[@week_of(earlier)][earlier.weekday() - 1].pays_more_than(
