@@ -1,10 +1,9 @@
 // A plan that can be asked what one more eighth would lead to. Stretching asks that thousands of
 // times, so the calendars are only read once, and the months before the eighth aren't drawn again.
-import arrays
 import time { Date }
 import ./income { Payment, benefit_for, daily_rate, salary_in }
 import ./ledger { Ledger, Request }
-import ./plan { Plan }
+import ./plan { Parent, Plan }
 import ./scheme { Scheme }
 import ./timeline { cutoffs_for, date_at_age, request_for }
 import ./units { Eighths, Kronor, Portion, Who }
@@ -45,17 +44,20 @@ internal fn Draft.new(scheme: Scheme, plan: Plan) -> Draft {
 }
 
 fn draft_days(scheme: Scheme, plan: Plan) -> List<DraftDay> {
+  [first, second] = plan.parents
   cutoffs = cutoffs_for(scheme, plan.born)
   together_ends = date_at_age(plan.born, scheme.together.before_age_months)
   plan.born.through(plan.last_day()).map(date => DraftDay {
     date,
     deadlines: cutoffs.filter(cutoff => cutoff.date == date).map(cutoff => cutoff.keep),
     may_overlap: date < together_ends,
-    requests: arrays.map(plan.parents, parent => request_for(parent.day(date))),
-    rates: arrays.map(plan.parents, parent => {
-      daily_rate(scheme.levels[parent.day(date).leave.level].pay, parent.monthly_salary)
-    }),
+    requests: [request_for(first.day(date)), request_for(second.day(date))],
+    rates: [rate_on(date, first, scheme), rate_on(date, second, scheme)],
   })
+}
+
+fn rate_on(date: Date, parent: Parent, scheme: Scheme) -> Kronor {
+  daily_rate(scheme.levels[parent.day(date).leave.level].pay, parent.monthly_salary)
 }
 
 fn DraftMonth.draw(self, edit ledger: Ledger) -> Outcome {
