@@ -1,7 +1,7 @@
 # Notes
 
 ## Open questions
-None.
+- What should `round_up` do with a date whose rest wouldn't be paid, or would cost other leave or kept days? The ticket rounds every date, but rules 12 and 13 forbid that. For now such a date keeps the fraction that stretching gave it. It doesn't get a part of the rest, which would spend days and still leave a fraction.
 
 ## Rules that must always hold
 1. Our days are counted in whole eighths, and those used, remaining and expired add up to our entitlement.
@@ -17,6 +17,8 @@ None.
 11. If the scheme lists employers and doesn't know mine, I'm told so wherever I'm given a date to notify them.
 12. Stretching never costs either of us leave that would have been paid without it, or days that we asked to keep.
 13. Stretching only turns our unpaid leave into leave that is really paid. Our salaries, gaps in care and notices stay the same.
+14. Rounding up only adds leave on dates that stretching had already chosen for me.
+15. If we don't ask for rounding, our report is the same as it was before there was `round_up`.
 
 ## Other rules
 - Parents are assumed to stagger their hours. Only what exceeds one full day between them is a gap in care, or is taken together.
@@ -42,7 +44,8 @@ None.
 - A plan's dates, for `stretch`'s `from` and its limit of 5,000, run from the birth to the day before preschool, or to the end of the last period if that's later. Both ends count.
 - `keep` is judged on the plan's last day. A deadline after that can still take the kept days, as the report's forecast shows.
 - The month of `from` is judged by its whole total, including the dates before `from`.
-- An eighth that's added before a deadline can leave room to keep other days, so that planned leave which was refused is paid after all. That counts in its month's total, but isn't listed as added.
+- Leave that stretching or rounding adds before a deadline can leave room to keep other days, so that planned leave which was refused is paid after all. That counts in its month's total, but isn't listed as added.
+- Rounding tries each date once, and judges it against the plan as stretched and rounded so far. So it doesn't take back paid leave or kept days that stretching had made room for.
 - These are refused: periods of one parent that overlap, a weekday that's named twice in a week, two parents, levels or employers with one name, and a salary with no working time.
 - Dates are in the years 0 to 9999, a count of days is at most 10 million, and an amount is at most a trillion kronor.
 - The library isn't a package, so only this project's modules can import it.
