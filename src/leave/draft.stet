@@ -1,5 +1,5 @@
-// A plan that can be asked what one more eighth would lead to. Stretching asks that thousands of
-// times, so the calendars are only read once, and the months before the eighth aren't drawn again.
+// A plan that can be asked what more paid leave would lead to. Stretching asks that thousands of
+// times, so the calendars are only read once, and the months before that leave aren't drawn again.
 import time { Date }
 import ./income { Payment, benefit_for, daily_rate, salary_in }
 import ./ledger { Ledger, Request }
@@ -80,13 +80,18 @@ fn DraftMonth.total(self, outcome: Outcome) -> Kronor {
   total
 }
 
-// Adds an eighth of paid leave if it would be paid, nobody would be paid less on any date, and
+// Adds this much paid leave if all of it would be paid, nobody would be paid less on any date, and
 // `allows` accepts how the ledger at the plan's end would change. Otherwise it changes nothing, and
 // returns false.
-internal fn Draft.try_eighth(edit self, place: Place, allows: fn(Ledger, Ledger) -> Bool) -> Bool {
+internal fn Draft.try_adding(
+  edit self,
+  place: Place,
+  amount: Portion,
+  allows: fn(Ledger, Ledger) -> Bool,
+) -> Bool {
   var month = copy @months[place.month]
-  month.days[place.day].requests[place.who].amount += 1
-  redrawn = @redraw_from(place, month) else return false
+  month.days[place.day].requests[place.who].amount += amount
+  redrawn = @redraw_from(place, amount, month) else return false
   if not allows(@outcomes[@outcomes.size - 1].ledger, redrawn[redrawn.size - 1].ledger) {
     return false
   }
@@ -103,12 +108,12 @@ internal fn Draft.try_eighth(edit self, place: Place, allows: fn(Ledger, Ledger)
 }
 
 // Draws `changed` instead of the place's month, and then the months after it. Returns none as soon
-// as the place is paid no more than it was, or any date is paid less.
-fn Draft.redraw_from(self, place: Place, changed: DraftMonth) -> List<Outcome>? {
+// as the place gains less than `amount`, or any date is paid less.
+fn Draft.redraw_from(self, place: Place, amount: Portion, changed: DraftMonth) -> List<Outcome>? {
   var ledger = if place.month == 0 { @opening } else { @outcomes[place.month - 1].ledger }
   first = changed.draw(edit ledger)
   was = @outcomes[place.month]
-  if first.paid[place.day][place.who] == was.paid[place.day][place.who] { return none }
+  if first.paid[place.day][place.who] < was.paid[place.day][place.who] + amount { return none }
   if first.pays_less_than(was) { return none }
 
   var redrawn: List<Outcome> = [first]

@@ -6,17 +6,19 @@ fn paid_in(laid_out: Timeline) -> List<[Portion; 2]> {
   laid_out.days.map(day => [day.parents[0].paid, day.parents[1].paid])
 }
 
-test "whatever eighths are tried, a draft says what laying the plan out afresh does" (seed: u64) {
+test "whatever amounts are tried, a draft says what laying the plan out afresh does" (seed: u64) {
   (scheme, original) = random_family(seed)
   var plan = copy original, draft = Draft(scheme, original), rng = random.new(seed)
   for _ in 0..60 {
     month = rng.below(draft.months.size)
     place = Place { month, day: rng.below(draft.months[month].days.size), who: rng.below(2) }
     date = draft.months[month].days[place.day].date
-    if plan.parents[place.who].day(date).leave.unpaid == 0 { continue }
+    unpaid = plan.parents[place.who].day(date).leave.unpaid
+    if unpaid == 0 { continue }
 
+    amount: Portion = if rng.below(2) == 0 { 1 } else { 1 + rng.below(unpaid) }
     var trial = copy plan
-    trial.parents[place.who] = plan.parents[place.who].with_paid(Map.of_pairs([(date, Portion(1))]))
+    trial.parents[place.who] = plan.parents[place.who].with_paid(Map.of_pairs([(date, amount)]))
     (was, now) = (lay_out(scheme, plan), lay_out(scheme, trial))
     is_paid = now.days[time.days_between(plan.born, date)].parents[place.who].refusal is none
     var is_harmless = true
@@ -27,7 +29,7 @@ test "whatever eighths are tried, a draft says what laying the plan out afresh d
     }
 
     is_allowed = rng.below(4) > 0
-    is_added = draft.try_eighth(place, (before, after) => {
+    is_added = draft.try_adding(place, amount, (before, after) => {
       is_allowed and before == was.ledger and after == now.ledger
     })
 

@@ -140,7 +140,7 @@ fn choose(scheme: Scheme, plan: Plan, stretch: Stretch) -> [Map<Date, Portion>; 
   while lowest_month(draft, to_try) is some(month) {
     if stretch.monthly_income is some(enough) and draft.totals[month] >= enough { break }
     Candidate { date, place, unpaid } = to_try[month][0]
-    is_added = draft.try_eighth(place, (before, after) => keeps_enough(stretch, before, after))
+    is_added = draft.try_adding(place, 1, (before, after) => keeps_enough(stretch, before, after))
     if is_added { chosen[place.who].get_or_insert(date, 0) += 1 }
     if not is_added or chosen[place.who].get(date) == unpaid { _ = to_try[month].remove(0) }
   }
