@@ -80,6 +80,12 @@ fn DraftMonth.total(self, outcome: Outcome) -> Kronor {
   total
 }
 
+internal fn Draft.place_of(self, date: Date, who: Who) -> Place {
+  month = @months.find_last_where(each => each.days[0].date <= date)
+    else panic("the date is one of the plan's")
+  Place { month, day: time.days_between(@months[month].days[0].date, date), who }
+}
+
 // Adds this much paid leave if all of it would be paid, nobody would be paid less on any date, and
 // `allows` accepts how the ledger at the plan's end would change. Otherwise it changes nothing, and
 // returns false.

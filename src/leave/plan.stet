@@ -13,6 +13,7 @@ pub data Stretch {
   monthly_income: Amount? = none,      // The family's total that is enough for a month.
   keep: Map<Size, WholeDays> = Map(),  // Days to save, by position in the scheme's levels.
   from: Date? = none,                  // Nothing is added before this, or else before the birth.
+  round_up: Bool = false,              // A date that gets a part of its unpaid leave gets it all.
 }
 
 // The most dates that a plan with a `stretch` may have.

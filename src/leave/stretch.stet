@@ -85,7 +85,8 @@ pub fn Stretched.new(scheme: Scheme, plan: Plan) -> Stretched {
   }
 
   stretch = plan.stretch else return Stretched { plan, added: [] }
-  chosen = choose(scheme, plan, stretch)
+  var chosen = choose(scheme, plan, stretch)
+  if stretch.round_up { chosen = rounded_up(scheme, plan, stretch, chosen) }
   stretched = with_paid(plan, chosen)
 
   // The draft isn't proved to agree with lay_out, so its answer is checked.
@@ -168,6 +169,28 @@ fn candidates_in(month: Size, draft: Draft, plan: Plan, from: Date) -> List<Cand
 fn lowest_month(draft: Draft, to_try: [List<Candidate>]) -> Size? {
   months = List.filled_by(to_try.size, month => Size(month))
   months.filter(month => not to_try[month].is_empty()).min_by(month => draft.totals[month])
+}
+
+// Gives each chosen date the rest of its unpaid leave, by date and then by parent. The rest has to
+// pass the same test as an eighth, or else the date stays as it was chosen.
+fn rounded_up(
+  scheme: Scheme,
+  plan: Plan,
+  stretch: Stretch,
+  chosen: [Map<Date, Portion>; 2],
+) -> [Map<Date, Portion>; 2] {
+  var draft = Draft(scheme, with_paid(plan, chosen)), rounded = copy chosen
+  for Addition { date, who, amount, .. } in additions(plan, chosen) {
+    unpaid = plan.parents[who].day(date).leave.unpaid
+    if amount == unpaid { continue }
+    is_added = draft.try_adding(draft.place_of(date, who), unpaid - amount, (before, after) => {
+      keeps_enough(stretch, before, after)
+    })
+
+    if is_added { rounded[who][date] = unpaid }
+  }
+
+  rounded
 }
 
 // Says whether no level's remaining days have both fallen and ended up under what it should keep.

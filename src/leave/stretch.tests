@@ -3,8 +3,14 @@ import ./plan { Leave }
 import ./samples { daily, family, on, small_scheme }
 import ./stretch_model { Event, StretchModel }
 
+fn with_round_up(plan: Plan, round_up: Bool) -> Plan {
+  asked = plan.stretch else panic("it has a stretch")
+  Plan { ..plan, stretch: Stretch { ..asked, round_up } }
+}
+
 test "stretching adds what the model does" (seed: u64) {
-  (scheme, plan) = random_stretching_family(seed)
+  (scheme, drawn) = random_stretching_family(seed)
+  plan = with_round_up(drawn, each(false, true))
   (stretched, expected) = (Stretched(scheme, plan), StretchModel(scheme, plan))
   expect stretched.added == expected.added
   expect lay_out(scheme, stretched.plan) == expected.timeline
@@ -23,6 +29,27 @@ test "the random families reach the cases that stretching tells apart" {
   }
 
   expect reached == Set.of(Event.all)
+}
+
+test "the random families reach the cases that rounding tells apart" {
+  var reached = Set<Event>()
+  for seed in 0..40 {
+    (scheme, plan) = random_stretching_family(u64(seed))
+    reached.add_all(StretchModel(scheme, with_round_up(plan, true)).rounding_events)
+  }
+
+  expect reached.has_all(Set.of([Event.added, :not_paid, :costs_leave, :costs_kept_days]))
+}
+
+test "rounding keeps to the dates that stretching chose, and fills each or leaves it" (seed: u64) {
+  (scheme, plan) = random_stretching_family(seed)
+  before = Stretched(scheme, with_round_up(plan, false)).added
+  after = Stretched(scheme, with_round_up(plan, true)).added
+  expect after.size == before.size
+  for at, was in before {
+    filled = Addition { ..was, amount: plan.parents[was.who].day(was.date).leave.unpaid }
+    expect after[at] == was or after[at] == filled
+  }
 }
 
 test "the final check notices added leave that isn't paid, or that costs leave or kept days" {

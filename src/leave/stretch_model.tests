@@ -23,6 +23,7 @@ pub data StretchModel {
   timeline: Timeline,
   months: List<Month>,
   events: Set<Event>,  // What happened on the way, so that a test can tell which cases it reached.
+  rounding_events: Set<Event>,
 }
 
 data Unpaid { date: Date, who: Int, level: Int, rate: Int, left: Int, added: Int = 0 }
@@ -56,9 +57,9 @@ pub fn StretchModel.new(scheme: Scheme, original: Plan) -> StretchModel {
       unpaid.find_min_by(each => (not each.is_to_try_in(lowest), -each.rate, each.date, each.who))
     edit tried = unpaid[best else panic("the month has leave to try")]
     at = time.days_between(plan.born, tried.date)
-    trial = with_eighth(plan, tried.who, at)
+    trial = with_more_paid(plan, tried.who, at, 1)
     outcome = lay_out(scheme, trial)
-    event = judge(asked, laid_out, outcome, tried.who, at)
+    event = judge(asked, laid_out, outcome, tried.who, at, 1)
     events.add(event)
     if event is not :added | :frees_leave {
       tried.left = 0
@@ -72,11 +73,28 @@ pub fn StretchModel.new(scheme: Scheme, original: Plan) -> StretchModel {
     months = income.by_month(scheme.levels, plan, laid_out.days)
   }
 
+  var rounding_events = Set<Event>()
+  for edit tried in unpaid {
+    at = time.days_between(plan.born, tried.date)
+    rest = model.leave_of(plan.parents[tried.who], tried.date).unpaid
+    if not asked.round_up or tried.added == 0 or rest == 0 { continue }
+    trial = with_more_paid(plan, tried.who, at, rest)
+    outcome = lay_out(scheme, trial)
+    event = judge(asked, laid_out, outcome, tried.who, at, rest)
+    rounding_events.add(event)
+    if event is not :added | :frees_leave { continue }
+
+    tried.added += rest
+    plan = trial
+    laid_out = outcome
+    months = income.by_month(scheme.levels, plan, laid_out.days)
+  }
+
   added = unpaid.filter(each => each.added > 0).map(each => {
     Addition { date: each.date, who: each.who, level: each.level, amount: each.added }
   })
 
-  StretchModel { plan, added, timeline: laid_out, months, events }
+  StretchModel { plan, added, timeline: laid_out, months, events, rounding_events }
 }
 
 fn Unpaid.is_to_try_in(self, month: Month) -> Bool {
@@ -97,14 +115,15 @@ fn day_by_day(take plan: Plan) -> Plan {
   plan
 }
 
-fn with_eighth(take plan: Plan, who: Int, at: Int) -> Plan {
+fn with_more_paid(take plan: Plan, who: Int, at: Int, amount: Int) -> Plan {
   edit period = plan.parents[who].periods[at]
   leave = period.leave.weeks[0][0]
-  period = only_on(period.from, Leave { ..leave, paid: leave.paid + 1, unpaid: leave.unpaid - 1 })
+  changed = Leave { ..leave, paid: leave.paid + amount, unpaid: leave.unpaid - amount }
+  period = only_on(period.from, changed)
   plan
 }
 
-fn judge(asked: Stretch, was: Timeline, now: Timeline, who: Int, at: Int) -> Event {
+fn judge(asked: Stretch, was: Timeline, now: Timeline, who: Int, at: Int, amount: Int) -> Event {
   if now.days[at].parents[who].refusal is not none { return :not_paid }
   var gain = 0
   for position, day in now.days {
@@ -120,7 +139,7 @@ fn judge(asked: Stretch, was: Timeline, now: Timeline, who: Int, at: Int) -> Eve
     if left < remaining(was, level) and left < days * 8 { return :costs_kept_days }
   }
 
-  if gain > 1 { :frees_leave } else { :added }
+  if gain > amount { :frees_leave } else { :added }
 }
 
 pub fn remaining(laid_out: Timeline, level: Int) -> Int {
