@@ -495,13 +495,14 @@ test "stretching begins at from, passes over vacation, and saves the days to kee
   ]
 }
 
+const flat_level: Text = `, {"name": "flat", "reserved_days_each": 0, "shared_days": 10, `
+  + `"pay": {"daily_minimum": 200}}`
+
 test "stretching takes the best paid leave first, and keeps to the days together" {
   leave = `{"from": "2027-06-07", "to": "2027-06-27", "weeks": [{"mon-fri": {"unpaid": 1}, `
     + `"sat-sun": {"paid": 0.5, "unpaid": 0.5, "level": "flat"}}]}`
-  flat = `, {"name": "flat", "reserved_days_each": 0, "shared_days": 10, `
-    + `"pay": {"daily_minimum": 200}}`
   report = June {
-    more_levels: flat,
+    more_levels: flat_level,
     together: 3,
     elin: Worker { leave },
     jonas: Worker { leave: paid_weekdays("2027-06-07", "2027-06-13") },
@@ -538,6 +539,118 @@ test "nothing is added to a month that has just enough" {
     "Lowest month: 2027-07, at 44000.00",
     "Months under 44000.00: none",
   ]
+}
+
+test "rounding takes whole days, which join their runs and count in the totals" {
+  report = unpaid_summer(`{"monthly_income": 54250, "round_up": true}`).report()
+  expect shown(report, 0)[4] == "income|either|20|6|0|14|0"
+  expect report.ends_with("""
+    2027-06           3   2400.00  8000.00            0     0.00  44000.00  54400.00
+    2027-07          13  10400.00     0.00            0     0.00  44000.00  54400.00
+
+    Days added by stretching
+    month    parent  level   days  dates
+    2027-06  Elin    income     3  7-9
+    2027-07  Elin    income    13  1-2, 5-9, 12-16, 19
+    Lowest month: 2027-06, at 54400.00
+    Months under 54250.00: none
+
+    """)
+}
+
+test "a round_up that's false is like none" {
+  expect unpaid_summer(`{"monthly_income": 54250, "round_up": false}`).report()
+    == unpaid_summer(`{"monthly_income": 54250}`).report()
+}
+
+test "rounding adds nothing where stretching ends on whole days" {
+  expect shown(unpaid_summer(`{"monthly_income": 53600, "round_up": true}`).report(), 6)[2..] == [
+    "2027-06|Elin|income|2|7-8",
+    "2027-07|Elin|income|12|1-2, 5-9, 12-16",
+    "Lowest month: 2027-06, at 53600.00",
+    "Months under 53600.00: none",
+  ]
+}
+
+test "a date is rounded up to no more than its unpaid leave" {
+  leave = `{"from": "2027-06-07", "to": "2027-06-30", "weeks": [{"mon-fri": {"unpaid": 0.5}}]}, `
+    + `{"from": "2027-07-01", "to": "2027-07-09", `
+    + `"weeks": [{"mon-fri": {"paid": 0.25, "unpaid": 0.75}}]}`
+  stretch = `{"monthly_income": 76100, "round_up": true}`
+  report = June { preschool: "2027-07-10", elin: Worker { leave }, stretch }.report()
+  expect shown(report, 6)[2..] == [
+    "2027-06|Elin|income|8|7-11 (1/2), 14-18 (1/2), 21-25 (1/2), 28 (1/2)",
+    "2027-07|Elin|income|1 1/2|1-2 (3/4)",
+    "Lowest month: 2027-06, at 76400.00",
+    "Months under 76100.00: none",
+  ]
+}
+
+test "both parents' dates are rounded up, and none before from" {
+  leave = `{"from": "2027-08-01", "to": "2027-08-30", "weeks": [{"mon-fri": {"unpaid": 1}}]}`
+  family = June {
+    ..unpaid_summer(`{"monthly_income": 46500, "round_up": true, "from": "2027-07-07"}`),
+    preschool: "2027-08-31",
+    jonas: Worker { leave },
+  }
+
+  expect shown(family.report(), 6)[2..] == [
+    "2027-07|Elin|income|4|7-9, 12",
+    "2027-08|Jonas|income|1|2",
+    "Lowest month: 2027-08, at 46800.00",
+    "Months under 46500.00: none",
+  ]
+}
+
+test "a date is rounded up at its own level" {
+  leave = `{"from": "2027-06-07", "to": "2027-06-27", "weeks": [{"mon-fri": {"paid": 1}, `
+    + `"sat-sun": {"unpaid": 1, "level": "flat"}}]}`
+  stretch = `{"monthly_income": 70275, "round_up": true}`
+  report = June { more_levels: flat_level, elin: Worker { leave }, stretch }.report()
+  expect shown(report, 0)[7] == "flat|either|10|2|0|8|0"
+  expect shown(report, 6)[2..] == [
+    "2027-06|Elin|flat|2|12-13",
+    "Lowest month: 2027-06, at 70400.00",
+    "Months under 70275.00: none",
+  ]
+}
+
+// Stretching ends each of three months on a single eighth, and draws 26 3/8 days. Elin can have 28,
+// since that's all there is, or the others are kept, or Jonas needs them.
+test "rounding goes by date, and leaves a date whose whole rest can't be spared" {
+  leave = `{"from": "2027-06-07", "to": "2027-08-31", "weeks": [{"mon-fri": {"unpaid": 1}}]}`
+  var family = June {
+    elin: Worker { leave },
+    stretch: `{"monthly_income": 53700, "round_up": true}`,
+  }
+
+  match each("gone", "kept", "needed") {
+    "gone" => family.days = `"reserved_days_each": 10, "shared_days": 18`
+    "kept" => family.stretch = `{"monthly_income": 53700, "round_up": true, "keep": {"income": 12}}`
+    else => family.jonas.leave = paid_weekdays("2027-09-01", "2027-09-16")
+  }
+
+  expect shown(family.report(), 1) == ["Planned days that won't be paid: none"]
+  expect shown(family.report(), 6)[2..] == [
+    "2027-06|Elin|income|3|7-9",
+    "2027-07|Elin|income|12 1/8|1-2, 5-9, 12-16, 19 (1/8)",
+    "2027-08|Elin|income|12 1/8|2-6, 9-13, 16-17, 18 (1/8)",
+    "Lowest month: 2027-07, at 53700.00",
+    "Months under 53700.00: none",
+  ]
+}
+
+test "rounding doesn't push out the other parent's leave on the same date" {
+  leave = `{"from": "2027-07-19", "to": "2027-07-19", "weeks": [{"mon": {"paid": "1/8"}}]}`
+  (together, last) = each((0, "19 (3/8)"), (1, "19"))
+  report = June {
+    ..unpaid_summer(`{"monthly_income": 53700, "round_up": true}`),
+    together,
+    jonas: Worker { leave },
+  }.report()
+
+  expect shown(report, 1) == ["Planned days that won't be paid: none"]
+  expect shown(report, 6)[3].ends_with("|1-2, 5-9, 12-16, {last}")
 }
 
 expect [1, 11, 12, 13, 24].map(months => age_text(months))

@@ -153,6 +153,7 @@ pub fn random_stretching_family(seed: u64) -> (Scheme, Plan) {
     stretch.from = later(plan.born, rng.below(plan.date_count()))
   }
 
+  stretch.round_up = rng.below(2) == 0
   plan.stretch = stretch
   (scheme, plan)
 }

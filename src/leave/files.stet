@@ -39,7 +39,12 @@ data WrittenLeave {
   level: Text?,
 }
 
-data WrittenStretch { monthly_income: Amount?, keep: Map<Text, WholeDays> = Map(), from: Date? }
+data WrittenStretch {
+  monthly_income: Amount?,
+  keep: Map<Text, WholeDays> = Map(),
+  from: Date?,
+  round_up: Bool = false,
+}
 
 pub fn read_scheme(text: Str) -> Scheme {
   scheme = decode<Scheme>(text)
@@ -86,7 +91,12 @@ fn read_stretch(written: WrittenStretch, plan: Plan, levels: [Level]) -> Stretch
     keep[level] = days
   }
 
-  Stretch { monthly_income: written.monthly_income, keep, from: written.from }
+  Stretch {
+    monthly_income: written.monthly_income,
+    keep,
+    from: written.from,
+    round_up: written.round_up,
+  }
 }
 
 fn read_parent(written: WrittenParent, family: WrittenPlan, levels: [Level]) -> Parent {

@@ -110,6 +110,13 @@ test "mistakes in a stretch are named" {
   expect stretch_problem(`{"kep": {}}`).contains("kep isn't allowed here")
 }
 
+test "round_up is true or false" {
+  value = each(`"yes"`, `"true"`, "1", "0", "[]", `{}`)
+  expect stretch_problem("\{\"round_up\": {value}}")
+    == `line 3: "stretch.round_up": must be true or false`
+  expect stretch_problem(`{"round_up": null}`) == `line 3: "stretch.round_up": is null`
+}
+
 test "a stretch begins on one of the plan's dates, which may go on after preschool has begun" {
   preschool = each("2028-10-16", "2028-01-01")
   expect stretch_problem(`{"from": "2027-06-07"}`, preschool) == "nothing"

@@ -98,6 +98,7 @@ fn stretch_text(asked: Stretch, levels: [Level]) -> Text {
     ("monthly_income", if asked.monthly_income is some(enough) { "{enough}" } else { "" }),
     ("keep", if keep.is_empty() { "" } else { object(keep) }),
     ("from", if asked.from is some(from) { quoted("{from}") } else { "" }),
+    ("round_up", if asked.round_up { "true" } else { "" }),
   ])
 }
 
