@@ -84,8 +84,26 @@ pub fn Stretched.new(scheme: Scheme, plan: Plan) -> Stretched {
     }
   }
 
+  // A date gets just what was chosen for it, unless rounding was asked for and something was
+  // chosen. Then it may get all of its unpaid leave instead.
+  claim if succeeds and plan.stretch is some(asked) {
+    unrounded = choose(scheme, Plan { ..plan, stretch: none }, Stretch { ..asked, round_up: false })
+    every who in 0..2 {
+      every date: Date {
+        (first, amount) = (unrounded[who].get(date) else 0, added_on(date, who, result.plan, plan))
+        amount == first
+          or (asked.round_up
+            and 0 < first < amount
+            and amount == plan.parents[who].day(date).leave.unpaid)
+      }
+    }
+  }
+
   stretch = plan.stretch else return Stretched { plan, added: [] }
-  var chosen = choose(scheme, plan, stretch)
+
+  // The choice isn't told of `round_up`, so it's the same with it and without.
+  var chosen =
+    choose(scheme, Plan { ..plan, stretch: none }, Stretch { ..stretch, round_up: false })
   if stretch.round_up { chosen = rounded_up(scheme, plan, stretch, chosen) }
   stretched = with_paid(plan, chosen)
 
@@ -97,6 +115,21 @@ pub fn Stretched.new(scheme: Scheme, plan: Plan) -> Stretched {
 
   proof pays_what_was_added(was, now, plan, stretched)
   Stretched { plan: stretched, added: additions(plan, chosen) }
+}
+
+// Rounding takes back nothing that stretching adds without it, and only adds more on the dates that
+// stretching chose for that parent.
+pub proof fn rounding_keeps_to_chosen_dates(scheme: Scheme, plan: Plan, date: Date, who: Who) {
+  require plan.fits_levels(scheme.levels.size) and plan.date_count() <= max_stretched_dates
+  require if plan.stretch?.from is some(from) { plan.has_date(from) }
+  claim if plan.stretch is some(asked) and Stretched(scheme, plan) returns rounded {
+    plain = Plan { ..plan, stretch: Stretch { ..asked, round_up: false } }
+    if Stretched(scheme, plain) returns unrounded {
+      before = added_on(date, who, unrounded.plan, plain)
+      after = added_on(date, who, rounded.plan, plan)
+      after == before or 0 < before < after
+    }
+  }
 }
 
 // Says whether neither parent is refused more leave on any date than before.
@@ -132,6 +165,11 @@ data Candidate { date: Date, place: Place, unpaid: Portion }
 // Returns how much each parent should add on each date.
 fn choose(scheme: Scheme, plan: Plan, stretch: Stretch) -> [Map<Date, Portion>; 2] {
   claim succeeds == ages_fit_calendar(scheme, plan.born)
+  claim if succeeds {
+    every who in 0..2 {
+      every _, amount in result[who] { amount > 0 }
+    }
+  }
 
   var draft = Draft(scheme, plan), chosen = [Map<Date, Portion>(), Map<Date, Portion>()]
   var to_try = List.filled_by(draft.months.size, month => {
@@ -179,6 +217,17 @@ fn rounded_up(
   stretch: Stretch,
   chosen: [Map<Date, Portion>; 2],
 ) -> [Map<Date, Portion>; 2] {
+  claim succeeds == ages_fit_calendar(scheme, plan.born)
+  claim if succeeds {
+    every who in 0..2 {
+      every date: Date {
+        (was, now) = (chosen[who].get(date), result[who].get(date))
+        unpaid = plan.parents[who].day(date).leave.unpaid
+        now == was or (was is some(amount) and amount < unpaid and now == unpaid)
+      }
+    }
+  }
+
   var draft = Draft(scheme, with_paid(plan, chosen)), rounded = copy chosen
   for Addition { date, who, amount, .. } in additions(plan, chosen) {
     unpaid = plan.parents[who].day(date).leave.unpaid
