@@ -653,5 +653,25 @@ test "rounding doesn't push out the other parent's leave on the same date" {
   expect shown(report, 6)[3].ends_with("|1-2, 5-9, 12-16, {last}")
 }
 
+// Each day that Elin draws in June lets the deadline keep a flat one, and Jonas needs 2 1/2.
+test "rounding doesn't take back leave that stretching got paid after all" {
+  elin = `{"from": "2027-06-07", "to": "2027-06-30", "weeks": [{"mon-fri": {"unpaid": 1}}]}, `
+    + `{"from": "2027-08-09", "to": "2027-08-31", `
+    + `"weeks": [{"mon-fri": {"unpaid": 1, "level": "flat"}}]}`
+  jonas = `{"from": "2027-09-06", "to": "2027-09-10", `
+    + `"weeks": [{"mon-fri": {"paid": 0.5, "level": "flat"}}]}`
+  report = June {
+    days: `"reserved_days_each": 0, "shared_days": 10`,
+    more_levels: flat_level,
+    deadlines: `{"age_months": 1, "keep_days": 10}`,
+    elin: Worker { leave: elin },
+    jonas: Worker { leave: jonas },
+    stretch: `{"monthly_income": 54025, "round_up": true}`,
+  }.report()
+
+  expect shown(report, 1) == ["Planned days that won't be paid: none"]
+  expect shown(report, 6)[2..4] == ["2027-06|Elin|income|3|7-9", "2027-08|Elin|flat|1/8|9 (1/8)"]
+}
+
 expect [1, 11, 12, 13, 24].map(months => age_text(months))
   == ["1 month", "11 months", "1 year", "13 months", "2 years"]

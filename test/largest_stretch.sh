@@ -20,6 +20,11 @@ plan_until 2029-06-06 > plan.json
 timeout 2 "$PROGRAM" scheme.json plan.json > out
 grep -Eq '^income +either +300 .* 0 +0$' out
 
+# The days are gone, so no date can be rounded up.
+sed 's/"stretch":{/&"round_up":true/' plan.json > rounded.json
+timeout 2 "$PROGRAM" scheme.json rounded.json > rounded
+diff out rounded
+
 # The most work that the limit allows: all 80,000 eighths of 5,000 dates are added.
 cat > scheme.json <<'END'
 {
@@ -34,3 +39,9 @@ plan_until 2041-02-12 > plan.json
 "$PROGRAM" scheme.json plan.json > out
 grep -q '^Taken together: 5000 of 5000$' out
 grep -Eq '^2041-02 +B +income +12 +1-12$' out
+
+# Each whole month stops at 40 1/8 days, and is rounded up to 41.
+sed 's/"daily_minimum": 1000000000000/"daily_minimum": 800/' scheme.json > modest.json
+sed 's/"stretch":{/&"monthly_income":32100,"round_up":true/' plan.json > rounded.json
+"$PROGRAM" modest.json rounded.json > out
+test "$(grep -Ec '^[0-9-]+ +A +income +21 +1-21$' out)" = 163

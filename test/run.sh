@@ -25,6 +25,13 @@ diff "$examples/report.txt" out
 expect_exit 0 "$PROGRAM" "$examples/scheme.json" "$examples/stretch.json"
 diff "$examples/stretch_report.txt" out
 
+# With rounding, the example family draws 90 + 66 + 34 1/2 = 190 1/2 days.
+sed 's/"stretch": {/&"round_up": true, /' "$examples/stretch.json" > rounded.json
+expect_exit 0 "$PROGRAM" "$examples/scheme.json" rounded.json
+grep -Eq '^income +Elin +90 +90 +0 +0 +0$' out
+grep -Eq '^income +Jonas +90 +0 +66 +24 +0$' out
+grep -Eq '^income +either +210 +34 1/2 +0 +175 1/2 +0$' out
+
 expect_exit 2 "$PROGRAM" "$examples/scheme.json" missing
 expect_text err 'no such file or folder'
 
