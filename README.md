@@ -56,6 +56,7 @@ That prints [examples/stretch_report.txt](examples/stretch_report.txt). The fami
 | `monthly_income` | The family's total that is enough for a month. Months that fall short are listed, and the exit code is still 0. Without it, stretching adds all that it can. |
 | `keep` | Whole days to save at the plan's end, by level, counting reserved and shared days together. Days that would expire before then can be drawn even if fewer remain. |
 | `from` | One of the plan's dates, and the birth if left out. Nothing is added before it, and the last two lines begin with its month. |
+| `round_up` | `true` to round up the odd fractions that stretching leaves, as below. It's `false` if left out. |
 
 Unpaid leave becomes paid an eighth at a time, at that day's level, unless the level pays that parent nothing:
 
@@ -64,6 +65,10 @@ Unpaid leave becomes paid an eighth at a time, at that day's level, unless the l
 3. Add the eighth if it would be paid, neither parent would be paid less leave on any date, and no level's remaining days would fall and end up under its `keep`. Otherwise that parent's date isn't tried again.
 
 This is a fixed rule, which may miss a better choice. A plan with `stretch` can have at most 5,000 dates.
+
+With `"round_up": true`, stretching first runs as above. Then each date on which it turned only a part of a parent's unpaid leave into paid gets the rest too, at the same level. That goes by date, and then by the parent who's listed first. Even a single eighth is rounded up, but to no more than the date's unpaid leave, so half a day of it is shown as "(1/2)". The whole report is of the rounded plan, and a month may end further above `monthly_income`. The example family would draw 190 1/2 days instead of 182 1/2.
+
+The whole rest of a date has to pass step 3. So a date keeps its fraction if the rest wouldn't all be paid, or would cost either parent paid leave, or days that you asked to `keep`.
 
 ## Limits
 - Plans have no clock times, and parents are assumed to stagger their hours. So two who both work mornings are shown no gap.
@@ -84,7 +89,7 @@ pub fn uncovered_dates(scheme_json: Str, plan_json: Str) -> List<Text> {
 }
 ```
 
-If the plan has a `stretch`, the overview is of the stretched plan, and its `stretched` has that `plan` and what was `added`. You can also ask for just those two:
+If the plan has a `stretch`, the overview is of the stretched plan, and its `stretched` has that `plan` and what was `added`, including any rounding. You can also ask for just those two:
 
 ```stet
 import ./leave/plan { Plan, Stretch }
@@ -123,15 +128,17 @@ The proofs are about the library, from a `Scheme` and a `Plan` to their `Overvie
 - It only turns a date's unpaid leave into paid leave at the same level. The plan's dates stay the same, and so do each parent's worked and salaried hours on every date. That a month's salary is then the same is only tested.
 - The gaps and notices are those of the plan as it was written.
 - Each of the plan's dates that a parent gains leave on is listed, and each listed amount and level is what was added.
-- Three rules are checked on every call, by laying out both plans, and the program panics rather than break one. All that was added is paid. Neither parent is paid less leave on any date. Each level ends with its `keep`, or else with no fewer days than it would have had. That the check never fires is only tested.
+- Rounding takes back nothing that stretching adds without it, and only adds more on dates that stretching chose for that parent. A date that it changes gets all of its unpaid leave. Without `round_up`, each date gets just what stretching chose. That a date is rounded whenever it can be is only tested.
+- Three rules are checked on every call, after any rounding, by laying out the plan as written and as stretched, and the program panics rather than break one. All that was added is paid. Neither parent is paid less leave on any date. Each level ends with its `keep`, or else with no fewer days than it would have had. That the check never fires is only tested.
 
 ## What's only tested
 - Which leave stretching chooses and when it stops, including `from` and `monthly_income`, and that its list is in order with nothing twice.
+- Which dates are rounded up, and that rounding takes no paid leave or kept days that stretching had made room for.
 - Reading the files and writing the report, so all that lies between the library and the command's user.
 - Each month's income, and its count of days drawn.
 - That no gap or notice is listed twice, that gaps are in order, and that each period has a notice of its own.
 - That nothing panics. Sums and indexes that aren't proved safe are checked at run time.
 
-Random families are compared with a plain model, day by day, deadline by deadline and notice by notice. They're also written to files and read back, and every cell of their reports is compared with the model. Stretching is compared with a model that lays the whole plan out afresh for each eighth. Other tests use worked examples, damaged files, a plan that spans 9,999 years and a stretch of 5,000 dates.
+Random families are compared with a plain model, day by day, deadline by deadline and notice by notice. They're also written to files and read back, and every cell of their reports is compared with the model. Stretching is compared with a model that lays the whole plan out afresh for each eighth, and for each date that it rounds. Other tests use worked examples, damaged files, a plan that spans 9,999 years and a stretch of 5,000 dates.
 
 If you build a `Scheme` or a `Plan` in code, its ranges, the order of its periods, its levels and the limits on `stretch` are checked at run time, and a wrong one panics. The JSON readers refuse those with a message.
