@@ -6,7 +6,7 @@ import ./care { Gap }
 import ./income { Month }
 import ./notice { Notice, counted_back, is_away, is_in_time, period_for }
 import ./plan { Plan }
-import ./scheme { Scheme }
+import ./scheme { NoticePeriod, Scheme }
 import ./stretch { Stretched, is_stretch_of }
 import ./timeline { Day, Timeline, ages_fit_calendar, lay_out }
 
@@ -124,6 +124,15 @@ pub fn Overview.new(scheme: Scheme, plan: Plan) -> Overview {
     }
   }
 
-  proof notices_are_in_time(notices, scheme, plan)
+  prove every who, parent in plan.parents {
+    every date: Date {
+      if is_away(parent, date) {
+        is_told_in_time(notices, who, period_for(scheme.notice, parent.employer), date)
+      }
+    }
+  } by {
+    covers_in_time(notices, who, period_for(scheme.notice, parent.employer), date)
+  }
+
   Overview { timeline, months, gaps, notices, stretched }
 }

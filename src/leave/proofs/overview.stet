@@ -40,18 +40,18 @@ proof fn follows_original(days: [Day], stretched: Plan, plan: Plan) {
 }
 
 // A notice that's in time for its first day is in time for all of them.
-proof fn notices_are_in_time(notices: [Notice], scheme: Scheme, plan: Plan) {
+proof fn covers_in_time(notices: [Notice], who: Int, period: NoticePeriod, date: Date) {
   require every shown in notices {
-    is_in_time(shown.due, period_for(scheme.notice, plan.parents[shown.who].employer), shown.from)
+    if shown.who == who { is_in_time(shown.due, period, shown.from) }
   }
 
-  claim every who, parent in plan.parents {
-    every shown in notices {
-      every date: Date {
-        if shown.who == who and shown.from <= date {
-          is_in_time(shown.due, period_for(scheme.notice, parent.employer), date)
-        }
-      }
-    }
+  claim if any shown in notices { shown.who == who and shown.from <= date <= shown.to } {
+    is_told_in_time(notices, who, period, date)
+  }
+}
+
+spec fn is_told_in_time(notices: [Notice], who: Int, period: NoticePeriod, date: Date) -> Bool {
+  any shown in notices {
+    shown.who == who and shown.from <= date <= shown.to and is_in_time(shown.due, period, date)
   }
 }
