@@ -115,25 +115,29 @@ The proofs are about the library, from a `Scheme` and a `Plan` to their `Overvie
 **Deadlines**
 - From a deadline on, no more is paid than it lets the family keep.
 - Every deadline is listed, in order, and takes just what the family has left on its date beyond what it may keep. No other days expire.
-- The ledger lets the last level expire first, and a level's shared days before its reserved ones. How a listed deadline's total is split among levels and parents is only tested.
+- The step that lets days expire takes the last level first, and a level's shared days before its reserved ones. That each listed deadline is split in that way, and how it's split between the parents, is only tested.
 
 **Care and notices**
 - A parent's hours on a date are those of the week whose turn it is, less only what the leave needs, and none on a holiday or vacation.
 - A date before preschool is listed as a gap just when the parents' work adds up to more than one day, and the gap is the excess.
-- Every day that leave takes a parent from work is within a notice of theirs, which is due at least their employer's period before that day. That includes a holiday on which they'd usually work. Recognizing the employer's name is only tested.
-- A notice begins and ends on such a day, never on vacation. It's due just one period before it begins, and is listed by that date.
+- Every day that leave takes a parent from work is within a notice of theirs, which is due at least their employer's notice period before that day. That includes a holiday on which they'd usually work. Recognizing the employer's name is only tested.
+- A notice begins and ends on such a day, never on vacation. It's due exactly one notice period before it begins, and the earliest due is listed first.
 - A notice is marked as listed just when its employer is recognized as one in the scheme. The report's warning is only tested.
 
 **Stretching**
 - It only turns a date's unpaid leave into paid leave at the same level. The plan's dates stay the same, and so do each parent's worked and salaried hours on every date. That a month's salary is then the same is only tested.
 - The gaps and notices are those of the plan as it was written.
 - Each of the plan's dates that a parent gains leave on is listed, and each listed amount and level is what was added.
-- Rounding takes back nothing that stretching adds without it, and only adds more on dates that stretching chose for that parent. A date that it changes gets all of its unpaid leave. Without `round_up`, each date gets just what stretching chose. That a date is rounded whenever it can be is only tested.
-- Three rules are checked on every call, after any rounding, by laying out the plan as written and as stretched, and the program panics rather than break one. All that was added is paid. Neither parent is paid less leave on any date. Each level ends with its `keep`, or else with no fewer days than it would have had. That the check never fires is only tested.
+- Rounding only adds leave, and only on dates that stretching had already chosen for that parent. A date that it changes gets all of its unpaid leave.
+- Without `round_up`, the rounding step changes nothing. That the report is then the same as before there was `round_up` is only tested.
+- Three more rules are checked on every call, after any rounding, and the program panics rather than break one. That it never has to is only tested.
+  - All that was added is paid.
+  - Neither parent is paid less leave on any date than in the plan as written.
+  - On the plan's last day, each level has its `keep`, or else no fewer days than it would have had without stretching. Those days may all be reserved for one parent, and a later deadline can still take them.
 
 ## What's only tested
 - Which leave stretching chooses and when it stops, including `from` and `monthly_income`, and that its list is in order with nothing twice.
-- Which dates are rounded up, and that rounding takes no paid leave or kept days that stretching had made room for.
+- That a date is rounded up whenever it can be, and that rounding takes no paid leave or kept days that stretching had made room for.
 - Reading the files and writing the report, so all that lies between the library and the command's user.
 - Each month's income, and its count of days drawn.
 - That no gap or notice is listed twice, that gaps are in order, and that each period has a notice of its own.
