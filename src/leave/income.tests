@@ -1,4 +1,4 @@
-import random
+import random { Rng }
 import ./families { later }
 import ./plan { Leave, Rota }
 import ./samples { daily, family, full_timer, on, small_scheme }
@@ -133,4 +133,32 @@ test "leave that always takes the same share of work takes that share of every s
   // After seven months, the leave has lasted for a whole turn of the pattern.
   share = Kronor.units(3_650_000 / 8 * (8 - taken))
   for month in months_of(plan)[7..] { expect month.parents[0].salary == share }
+}
+
+// Up to half a year, with a run of heavy weeks, and the rest off or with only a little work.
+fn uneven_work(edit rng: Rng, anchor: Date) -> Rota<Portion> {
+  var weeks = List.filled(1 + rng.below(6), [Portion(8); 7])
+  weeks.grow_by(rng.below(21), [0; 7])
+  for _ in 0..rng.below(7) { weeks[rng.below(weeks.size)][rng.below(7)] = rng.below(9) }
+  Rota { anchor, weeks }
+}
+
+test "in any month, a day of leave costs at most twice what an average working day earns" (
+  seed: u64,
+) {
+  var rng = random.new(seed), working = full_timer([])
+  start = on(each("0000-01-01", "2027-11-01", "9999-09-01"))
+  dates = start.through(later(start, 120))
+  working.work = uneven_work(edit rng, dates[rng.below(dates.size)])
+  turn = working.work.weeks.flat_map(week => week.map(hours => Int(hours)))
+  for date in dates.filter(each => working.work.on(each) > 0) {
+    away = Parent { ..working, periods: [daily("{date}", "{date}", Leave { unpaid: 8 })] }
+    for month in start.year_month().through(later(start, 120).year_month()) {
+      working_days = F64(turn.sum() * month.last_day().day) / F64(8 * turn.size)
+      days_earnings = F64(working.monthly_salary.units) / working_days
+      days_away = F64(working.work.on(date)) / 8.0
+      cost = salary_in(month, working) - salary_in(month, away)
+      expect F64(cost.units) <= (2.0 * days_earnings * days_away).ceil()
+    }
+  }
 }
