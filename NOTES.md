@@ -19,6 +19,7 @@
 13. Stretching only turns our unpaid leave into leave that is really paid. Our salaries, gaps in care and notices stay the same.
 14. Rounding up only adds leave on dates that stretching had already chosen for me.
 15. If we don't ask for rounding, our report is the same as it was before there was `round_up`.
+16. In any one month, a day of leave costs me at most twice what an average working day earns.
 
 ## Other rules
 - Parents are assumed to stagger their hours. Only what exceeds one full day between them is a gap in care, or is taken together.
@@ -39,7 +40,10 @@
 - Notices are listed with the earliest due first. On one date, those of the parent who's listed first come first.
 - Each parent who has a notice to an unlisted employer is warned once, in the plan's order. The warning gives every listed employer, in the scheme's order, and makes no guess at which was meant.
 - An employer is matched by the letters and digits of its name, whatever its capitals, spaces and punctuation. Accents count. A level's name has to match exactly.
-- A month's salary shrinks by the share of its working time that leave takes. A month with no working time follows the whole turn of the work pattern that leads up to it. The plan's first and last months are counted whole.
+- A month's salary shrinks by the share of its working time that leave takes. The plan's first and last months are counted whole.
+- A month is thin if its usual working time is less than half of the pattern's average for that many dates. It goes by the whole turn of the pattern that ends on its last day, and a month with no working time goes by the turn that leads up to it. Leave in such a turn also counts in its own month.
+- A turn that begins before the year 0 is still counted whole, with no leave in that part.
+- In rule 16, an average working day earns the monthly salary divided by the full days of work that the pattern averages in that month's number of dates. Rounding can add less than an öre to the cost.
 - The daily rate, and each month's benefit and salary, are rounded half up to the öre.
 - A plan's dates, for `stretch`'s `from` and its limit of 5,000, run from the birth to the day before preschool, or to the end of the last period if that's later. Both ends count.
 - `keep` is judged on the plan's last day. A deadline after that can still take the kept days, as the report's forecast shows.

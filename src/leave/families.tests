@@ -123,7 +123,8 @@ pub fn random_family(seed: u64) -> (Scheme, Plan) {
   second.holidays = holidays
   if rng.below(10) == 0 { second.work.weeks = [[0; 7]] }
   preschool = later(born, 1 + rng.below(100))
-  if rng.below(4) == 0 { first.work.weeks.grow_by(7, [0; 7]) }  // A whole month may have no work.
+  if rng.below(4) == 0 { first.work.weeks.grow_by(7, [0; 7]) }   // A whole month may have no work.
+  if rng.below(3) == 0 { second.work.weeks.grow_by(5, [0; 7]) }  // Or only a little.
   (scheme, Plan { born, preschool, parents: [first, second] })
 }
 

@@ -54,20 +54,49 @@ pub fn daily_rate(pay: Pay, monthly_salary: Amount) -> Kronor {
 // The salary shrinks by the share that leave takes of the working time that earns it. It's for the
 // whole month, even if the plan begins or ends partway through.
 internal fn salary_in(month: YearMonth, parent: Parent) -> Kronor {
-  days = dates_that_earn(month, parent.work).map(date => parent.day(date))
-  usual = days.sum(day => Int(day.usual))
-  salaried = days.sum(day => Int(day.salaried))
+  WorkingTime { dates, usual } = work_that_earns(month, parent.work)
+  taken = dates.sum(date => taken_on(date, parent))
   salary: Kronor = parent.monthly_salary
-  if usual == 0 { return salary }  // They have never had any work for leave to take.
-  salary.mul_div(salaried, usual, :half_up) else panic("leave never adds to a salary")
+  if usual == 0 { return salary }  // There's no work for leave to take.
+  salary.mul_div(usual - taken, usual, :half_up) else panic("leave never adds to a salary")
 }
 
-// A month with no working time is time off that earlier work has earned, as at sea. So it follows
-// the whole turn of the pattern that leads up to it, as far back as the calendar goes.
-fn dates_that_earn(month: YearMonth, work: Rota<Portion>) -> List<Date> {
-  first = month.first_day()
-  own = first.through(month.last_day())
-  if own.any(date => work.on(date) > 0) { return own }
-  days_back = List.filled_by(7 * work.weeks.size, at => at + 1)
-  days_back.filter_map(count => first.plus_days(-count))
+// The working time that leave takes.
+fn taken_on(date: Date, parent: Parent) -> Int {
+  day = parent.day(date)
+  day.usual - day.salaried
+}
+
+// A run of dates, and the work that the pattern has in it.
+data WorkingTime { dates: List<Date>, usual: Eighths }
+
+// A month with little or no work is largely time off that earlier work has earned, as at sea. So it
+// follows a whole turn of the pattern.
+fn work_that_earns(month: YearMonth, work: Rota<Portion>) -> WorkingTime {
+  dates = month.first_day().through(month.last_day())
+  own = WorkingTime { dates, usual: dates.sum(date => Int(work.on(date))) }
+  if own.usual == 0 {
+    eve = month.first_day().plus_days(-1) else return own
+    return turn_ending(eve, work)
+  }
+
+  if own.is_thin(work) { turn_ending(month.last_day(), work) } else { own }
+}
+
+// Says whether it has less than half of the pattern's average for that many dates.
+fn WorkingTime.is_thin(self, work: Rota<Portion>) -> Bool {
+  2 * @usual * dates_per_turn(work) < work_per_turn(work) * @dates.size
+}
+
+// A turn may begin before the calendar does. That part has no dates to take leave on, but its work
+// still counts, or the few days after it would stand for a whole salary.
+fn turn_ending(last: Date, work: Rota<Portion>) -> WorkingTime {
+  first = last.plus_days(1 - dates_per_turn(work)) else Date { year: 0, month: 1, day: 1 }
+  WorkingTime { dates: first.through(last), usual: work_per_turn(work) }
+}
+
+fn dates_per_turn(work: Rota<Portion>) -> Int { 7 * work.weeks.size }
+
+fn work_per_turn(work: Rota<Portion>) -> Eighths {
+  work.weeks.sum(week => week.sum(hours => Int(hours)))
 }

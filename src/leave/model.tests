@@ -145,6 +145,10 @@ fn Model.income(self, scheme: Scheme, plan: Plan, who: Int, month: YearMonth) ->
       usual += look_up(parent.work, date)
       kept += salaried(parent, date)
     }
+  } else if is_thin(month, parent) {
+    turn = turn_through(month, parent)
+    usual = turn.sum(date => Int(look_up(parent.work, date)))
+    kept = turn.sum(date => salaried(parent, date))
   }
 
   Income {
@@ -152,6 +156,19 @@ fn Model.income(self, scheme: Scheme, plan: Plan, who: Int, month: YearMonth) ->
     benefit: Kronor.units(rounded(benefit, 8)),
     salary: Kronor.units(if usual == 0 { salary } else { rounded(salary * kept, usual) }),
   }
+}
+
+fn turn_through(month: YearMonth, parent: Parent) -> List<Date> {
+  List.filled_by(7 * parent.work.weeks.size, back => later(month.last_day(), -back))
+}
+
+pub fn is_thin(month: YearMonth, parent: Parent) -> Bool {
+  own = month.first_day().through(month.last_day())
+  average_work(own, parent) < average_work(turn_through(month, parent), parent) / 2.0
+}
+
+fn average_work(dates: [Date], parent: Parent) -> F64 {
+  F64(dates.sum(date => Int(look_up(parent.work, date)))) / F64(dates.size)
 }
 
 pub fn ore_per_day(pay: Pay, monthly_ore: Int) -> Int {

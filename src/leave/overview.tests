@@ -152,13 +152,19 @@ test "the random families reach the cases that the rules tell apart" {
       }
     }
 
-    first = plan.parents[0]
     for month in overview.months {
       dates = month.month.first_day().through(month.month.last_day())
-      is_off = dates.all(date => first.work.on(date) == 0)
-      if is_off and month.parents[0].salary < first.monthly_salary { reached.add("lean month off") }
+      for who, parent in plan.parents {
+        if month.parents[who].salary == parent.monthly_salary { continue }
+        if dates.all(date => parent.work.on(date) == 0) {
+          reached.add("lean month off")
+        } else if model.is_thin(month.month, parent) {
+          reached.add("lean thin month")
+        }
+      }
     }
 
+    first = plan.parents[0]
     for period in first.periods {
       for date in period.from.through(period.to).filter(each => period.leave.on(each).paid > 0) {
         if first.days_off.has(date) { reached.add("vacation in leave") }
@@ -184,6 +190,7 @@ test "the random families reach the cases that the rules tell apart" {
   expect reached.keys().sorted() == [
     "holiday in leave",
     "lean month off",
+    "lean thin month",
     "listed employer",
     "no_days_left",
     "no_days_together_left",
