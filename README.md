@@ -124,6 +124,9 @@ The proofs are about the library, from a `Scheme` and a `Plan` to their `Overvie
 - A notice begins and ends on such a day, never on vacation. It's due exactly one notice period before it begins, and the earliest due is listed first.
 - A notice is marked as listed just when its employer is recognized as one in the scheme. The report's warning is only tested.
 
+**Salary**
+- One more date of leave lowers the salary that's worked out for any month by at most twice what the work that it takes earns on average, and an öre of rounding. [NOTES.md](NOTES.md) defines that average. What it does cost, and that the overview has that salary, is only tested.
+
 **Stretching**
 - It only turns a date's unpaid leave into paid leave at the same level. The plan's dates stay the same, and so do each parent's worked and salaried hours on every date. That a month's salary is then the same is only tested.
 - The gaps and notices are those of the plan as it was written.
@@ -139,7 +142,7 @@ The proofs are about the library, from a `Scheme` and a `Plan` to their `Overvie
 - Which leave stretching chooses and when it stops, including `from` and `monthly_income`, and that its list is in order with nothing twice.
 - That a date is rounded up whenever it can be, and that rounding takes no paid leave or kept days that stretching had made room for.
 - Reading the files and writing the report, so all that lies between the library and the command's user.
-- Each month's income, and its count of days drawn.
+- Each month's income, apart from that limit on what a day costs, and its count of days drawn.
 - That no gap or notice is listed twice, that gaps are in order, and that each period has a notice of its own.
 - That nothing panics. Sums and indexes that aren't proved safe are checked at run time.
 
