@@ -132,6 +132,12 @@ test "a plan with a stretch has at most 5,000 dates" {
     == "stretch: the plan has 5,001 dates, and at most 5,000 can be stretched"
 }
 
+test "an amount with a point between its thousands is refused" {
+  expect plan_problem("41000", "41.000").starts_with(`line 12: "parents[0].monthly_salary": `)
+  expect scheme_problem("592000", each("592.000", "592.500"))
+    .starts_with(`line 7: "levels[0].pay.yearly_ceiling": `)
+}
+
 test "a salary can be for working every other week" {
   expect plan_problem(`{"mon-thu": 1}`, `{}`) == "nothing"
 }
