@@ -138,6 +138,48 @@ test "an amount with a point between its thousands is refused" {
     .starts_with(`line 7: "levels[0].pay.yearly_ceiling": `)
 }
 
+// Reads the examples with this field in the flat level's pay, in Elin or in a stretch.
+fn amount_read(field: Str, written: Str) -> Amount? {
+  member = "\"{field}\": {written}"
+  if field is "daily_minimum" | "yearly_ceiling" {
+    pay = read_scheme(example_scheme.replace(`"daily_minimum": 180`, member)).levels[1].pay
+    return if field == "daily_minimum" { pay.daily_minimum } else { pay.yearly_ceiling }
+  }
+
+  scheme = read_scheme(example_scheme)
+  if field == "monthly_salary" {
+    text = example_plan.replace(`"monthly_salary": 41000`, member)
+    return read_plan(text, scheme).parents[0].monthly_salary
+  }
+
+  text = example_plan.replace(`"born"`, "\"stretch\": \{{member}}, \"born\"")
+  read_plan(text, scheme).stretch?.monthly_income
+}
+
+test "every amount is read as written, or refused by name if it has over two decimals" (
+  kronor: u32,
+  ore: u8,
+) {
+  field = each("daily_minimum", "yearly_ceiling", "monthly_salary", "monthly_income")
+  (places, quote) = (each(0, 1, 2, 3, 4, 20), each("", `"`))
+  decimals = "{(ore % 100).zero_pad(2)}{"0".repeat(18)}".first_bytes(places)
+  written = "{quote}{kronor}{if places == 0 { "" } else { "." }}{decimals}{quote}"
+  amount = amount_read(field, written) catch e {
+    expect places > 2 and e.message.contains(field)
+    return
+  }
+
+  expect places <= 2
+  expect amount?.text() == "{kronor}.{decimals.pad_end(2, '0')}"
+}
+
+test "percentages and fractions may have more than two decimals" {
+  scheme = read_scheme(example_scheme)
+  expect read_scheme(example_scheme.replace("77.6", each("77.600", `"77.6000"`))) == scheme
+  expect read_plan(example_plan.replace("0.5", each("0.500", `"0.5000"`)), scheme)
+    == read_plan(example_plan, scheme)
+}
+
 test "a salary can be for working every other week" {
   expect plan_problem(`{"mon-thu": 1}`, `{}`) == "nothing"
 }
