@@ -7,6 +7,8 @@ A library, with a small command, that lays two parents' leave over their work ca
 
 That prints [examples/report.txt](examples/report.txt). The exit code is 0 for a report, even one with gaps, 1 for a mistake in a file, 2 for a wrong command line or an unreadable file, and 3 for lost output.
 
+In both files, an amount in kronor has at most two digits after its point, even if they're zeros or the amount is in quotes. So `41.000` is refused, with the field's name: write `41000`.
+
 ## The scheme
 The personnel office writes this. [examples/scheme.json](examples/scheme.json) resembles Sweden's, but its figures are only an illustration.
 

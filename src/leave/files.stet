@@ -3,13 +3,37 @@ import json { Json }
 import scan
 import time { Date }
 import unicode
-import ./notation { Dates, Fraction, read_weekdays }
+import ./notation { Dates, Fraction, WrittenAmount, WrittenKronor, read_weekdays }
 import ./plan { Leave, Parent, Period, Periods, Plan, Rota, Stretch, max_stretched_dates }
-import ./scheme { Level, Scheme, WholeDays, employer_key }
-import ./units { Amount, Portion, full_day }
+import ./scheme {
+  Deadline, Level, NoticeRules, Pay, Percent, Scheme, Together, WholeDays, employer_key,
+}
+import ./units { Portion, full_day }
 
 // Says what's wrong with a file, and where.
 pub data Invalid { message: Text }
+
+data WrittenScheme {
+  levels: List<WrittenLevel>,
+  together: Together,
+  deadlines: List<Deadline>,
+  notice: NoticeRules,
+} where levels.size >= 1, "a scheme needs a benefit level"
+
+WrittenScheme is Json
+
+data WrittenLevel {
+  name: Text,
+  reserved_days_each: WholeDays,
+  shared_days: WholeDays,
+  pay: WrittenPay,
+}
+
+data WrittenPay {
+  percent: Percent = 0,
+  yearly_ceiling: WrittenAmount?,
+  daily_minimum: WrittenAmount = WrittenKronor { kronor: 0 },
+}
 
 data WrittenPlan {
   born: Date,
@@ -24,7 +48,7 @@ WrittenPlan is Json
 data WrittenParent {
   name: Text,
   employer: Text,
-  monthly_salary: Amount,
+  monthly_salary: WrittenAmount,
   work: List<Map<Text, Fraction>>,
   first_work_week: Date?,
   days_off: List<Dates> = [],
@@ -40,17 +64,30 @@ data WrittenLeave {
 }
 
 data WrittenStretch {
-  monthly_income: Amount?,
+  monthly_income: WrittenAmount?,
   keep: Map<Text, WholeDays> = Map(),
   from: Date?,
   round_up: Bool = false,
 }
 
 pub fn read_scheme(text: Str) -> Scheme {
-  scheme = decode<Scheme>(text)
-  refuse_repeats("level", scheme.levels.map(level => level.name), unicode.name_key)
-  refuse_repeats("employer", scheme.notice.employers.keys(), employer_key)
-  scheme
+  WrittenScheme { levels, together, deadlines, notice } = decode<WrittenScheme>(text)
+  refuse_repeats("level", levels.map(level => level.name), unicode.name_key)
+  refuse_repeats("employer", notice.employers.keys(), employer_key)
+  Scheme { levels: levels.map(level_from), together, deadlines, notice }
+}
+
+fn level_from(written: WrittenLevel) -> Level {
+  Level {
+    name: written.name,
+    reserved_days_each: written.reserved_days_each,
+    shared_days: written.shared_days,
+    pay: Pay {
+      percent: written.pay.percent,
+      yearly_ceiling: written.pay.yearly_ceiling?.kronor,
+      daily_minimum: written.pay.daily_minimum.kronor,
+    },
+  }
 }
 
 pub fn read_plan(text: Str, scheme: Scheme) -> Plan {
@@ -92,7 +129,7 @@ fn read_stretch(written: WrittenStretch, plan: Plan, levels: [Level]) -> Stretch
   }
 
   Stretch {
-    monthly_income: written.monthly_income,
+    monthly_income: written.monthly_income?.kronor,
     keep,
     from: written.from,
     round_up: written.round_up,
@@ -107,7 +144,7 @@ fn read_parent(written: WrittenParent, family: WrittenPlan, levels: [Level]) -> 
   Parent {
     name: written.name,
     employer: written.employer,
-    monthly_salary: written.monthly_salary,
+    monthly_salary: written.monthly_salary.kronor,
     work: read_work(written, family.born) catch e { fail e.inside("work") },
     holidays: read_dates(family.holidays),
     days_off: read_dates(written.days_off),
@@ -123,7 +160,7 @@ fn read_dates(runs: [Dates]) -> Set<Date> {
 
 fn read_work(written: WrittenParent, born: Date) -> Rota<Portion> {
   weeks = read_weeks<Fraction, Portion>(written.work, 0, fraction => fraction.eighths)
-  if written.monthly_salary > 0 and weeks.all(week => week.all(worked => worked == 0)) {
+  if written.monthly_salary.kronor > 0 and weeks.all(week => week.all(worked => worked == 0)) {
     fail invalid("a salary needs some working time")
   }
 

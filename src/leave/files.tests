@@ -1,6 +1,7 @@
 import random { Rng }
 import ./notice { period_for }
 import ./samples { example_plan, example_scheme, on }
+import ./units { Amount }
 import ./writing { WrittenFamily }
 
 // Each returns what's wrong with the example once `before` has been replaced in it.
@@ -133,7 +134,9 @@ test "a plan with a stretch has at most 5,000 dates" {
 }
 
 test "an amount with a point between its thousands is refused" {
-  expect plan_problem("41000", "41.000").starts_with(`line 12: "parents[0].monthly_salary": `)
+  expect plan_problem("41000", each("41.000", `"41\u002e000"`))
+    == `line 12: "parents[0].monthly_salary": `
+      + "must be a number from 0 to 1000000000000, with at most 2 digits after the point"
   expect scheme_problem("592000", each("592.000", "592.500"))
     .starts_with(`line 7: "levels[0].pay.yearly_ceiling": `)
 }
@@ -171,6 +174,10 @@ test "every amount is read as written, or refused by name if it has over two dec
 
   expect places <= 2
   expect amount?.text() == "{kronor}.{decimals.pad_end(2, '0')}"
+}
+
+test "an optional amount may be null" {
+  expect amount_read(each("yearly_ceiling", "monthly_income"), "null") is none
 }
 
 test "percentages and fractions may have more than two decimals" {

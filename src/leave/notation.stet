@@ -1,6 +1,30 @@
-// How people write fractions, weekdays and runs of dates in a plan file.
+// How people write amounts, fractions, weekdays and runs of dates in their files.
+import json
 import time { Date }
-import ./units { Portion, days_text, full_day }
+import ./units { Amount, Kronor, Portion, days_text, full_day }
+
+// A Decimal's own reader accepts extra zeros, and would take 41.000 for 41 kronor.
+pub data WrittenKronor { kronor: Kronor }
+
+pub type WrittenAmount = WrittenKronor
+  where Amount.of(it.kronor) is not none, "must be 0 to 1000000000000"
+
+WrittenKronor is Shown {
+  fn text(self) -> Text { @kronor.text() }
+}
+
+pub WrittenKronor is FromText {
+  is_number = true
+  misfit = "must be a number from 0 to 1000000000000, with at most 2 digits after the point"
+
+  fn read(text: Str) -> WrittenKronor? {
+    if text.cut('.') is (_, some(after)) and after.skip(0, digits) > 2 { return none }
+    number = try json.Number.of(text)  // Even in quotes, it can't be "41." or ".5".
+    WrittenKronor { kronor: try json.try_decode<Kronor>(number.source) }
+  }
+}
+
+const digits = ascii_set("0123456789")
 
 // A part of a day, written as 1, 0.75 or "3/4".
 pub data Fraction { eighths: Portion }

@@ -1,5 +1,4 @@
 // What the personnel office supplies.
-import json { Json }
 import unicode
 import ./units { Amount }
 
@@ -17,8 +16,6 @@ pub data Scheme {
   deadlines: List<Deadline>,
   notice: NoticeRules,
 } where levels.size >= 1, "a scheme needs a benefit level"
-
-pub Scheme is Json
 
 pub data Level { name: Text, reserved_days_each: WholeDays, shared_days: WholeDays, pay: Pay }
 
