@@ -360,6 +360,31 @@ test "vacation is neither refused nor taken together" {
   expect shown(report, 5)[2..] == ["2027-06|8|6400.00|24000.00|5|4000.00|34000.00|68400.00"]
 }
 
+// The example's unpaid days, once each parent has these periods too.
+fn refusals_with(elin: [Text], jonas: [Text]) -> List<Text> {
+  list = `"leave": [`
+  [start, between, end] = example_plan.split_text(list).list() else panic("there are two parents")
+  plan = "{start}{list}{elin.join(",")},{between}{list}{jonas.join(",")},{end}"
+  shown(report_from(example_scheme, plan), 1)[2..]
+}
+
+const elin_is_first = "Elin is listed first in the plan, and so is paid first when both can't be."
+
+test "a parent who's refused for being listed second is told so" {
+  july = paid_weekdays("2029-07-02", "2029-07-27")
+  expect refusals_with([july.replace(`"paid"`, `"level": "flat", "paid"`)], [july]) == [
+    "Jonas|income|2029-07-02|2029-07-27|20|the child is too old for days together",
+    elin_is_first,
+  ]
+}
+
+test "the first parent's name has its control characters made harmless under the unpaid days" {
+  scheme = example_scheme.replace(`"days": 60`, `"days": 10`)
+  plan = example_plan.replace("Elin", `A\u001b\nB`)
+  expect shown(report_from(scheme, plan), 1).last()
+    == elin_is_first.replace("Elin", "A\u{fffd}\u{fffd}B")
+}
+
 test "a misspelled or blank employer keeps the usual date, and is pointed out" {
   employer = each("Region Skane", "")
   notices = shown(report_from(example_scheme, example_plan.replace("Region Skåne", employer)), 4)
