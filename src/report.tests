@@ -1,8 +1,9 @@
 // Takes random families from their files to the report, and compares every cell with the model.
-import ./leave/families { later, random_stretching_family }
+import ./leave/families { later, random_family, random_stretching_family }
 import ./leave/files
 import ./leave/model { Model }
 import ./leave/samples { example_plan, example_scheme }
+import ./leave/scheme { Together }
 import ./leave/stretch_model { StretchModel }
 import ./leave/writing { WrittenFamily }
 
@@ -82,6 +83,7 @@ fn expected_refusals(scheme: Scheme, plan: Plan, expected: Model) -> List<Text> 
     rows.push("{day.whose}|{day.date}|{alike[alike.size - 1].date}|{total}|{day.why}")
   }
 
+  if unpaid.any(day => day.why.contains("together")) { rows.push(elin_is_first) }
   titled("Planned days that won't be paid", "parent|level|first|last|days|why", rows)
 }
 
@@ -376,6 +378,22 @@ test "a parent who's refused for being listed second is told so" {
     "Jonas|income|2029-07-02|2029-07-27|20|the child is too old for days together",
     elin_is_first,
   ]
+}
+
+test "the parents' order is pointed out just when a limit on days together changes who's paid" (
+  seed: u64,
+) {
+  (scheme, drawn) = random_family(seed)
+  var plan = drawn, unlimited = copy scheme
+  if each(false, true) { plan.parents.reverse() }
+  unlimited.together = Together { days: 1_000, before_age_months: 100 }
+  overview = Overview(scheme, plan)
+  is_limited = overview.timeline.days != Overview(unlimited, plan).timeline.days
+
+  (report, line) =
+    (render(scheme, plan, overview), elin_is_first.replace("Elin", plan.parents[0].name))
+  expect report.count("is listed first") == if is_limited { 1 } else { 0 }
+  expect (shown(report, 1).last() == line) == is_limited
 }
 
 test "the first parent's name has its control characters made harmless under the unpaid days" {
