@@ -34,6 +34,9 @@ Every fraction is a whole number of eighths of a full working day. A parent work
 
 Vacation saves days. On a date in their own `days_off`, even at a weekend, a parent is at home on their salary and has no leave, whatever a period says. The period's weeks keep taking turns, and it gets no longer. Leave on one of the `holidays` is drawn, and costs salary, as on any other day. A date that's in both lists is vacation.
 
+## Days that won't be paid
+The report lists these under "Planned days that won't be paid". If either limit on days together refuses any leave, a line under the rows says that the parent who's listed first is paid first.
+
 ## Stretching the days
 Write the time that you're home as `unpaid` leave, add `stretch` to the plan, and the report says which of it to take paid. [examples/stretch.json](examples/stretch.json) is the example family with all of its leave unpaid at the first level, and this line:
 

@@ -105,12 +105,21 @@ fn refusals_section(scheme: Scheme, plan: Plan, days: [Day]) -> Text {
     ])
   }
 
-  section(
+  text = section(
     "Planned days that won't be paid",
     ["parent", "level", "first", "last", "days", "why"],
     [:left, :left, :left, :left, :right],
     rows,
   )
+
+  if not groups.any(((_, _, reason), _) => is_limit_on_together(reason)) { return text }
+  first = plan.parents[0].name
+  text
+    + harmless_line("{first} is listed first in the plan, and so is paid first when both can't be.")
+}
+
+fn is_limit_on_together(reason: Reason) -> Bool {
+  reason is :no_days_together_left | :too_old_for_together
 }
 
 table explanation(reason: Reason) -> Str {
@@ -189,11 +198,10 @@ fn notices_section(rules: NoticeRules, plan: Plan, notices: [Notice]) -> Text {
   text
 }
 
-// The line is a table of one cell, so that its names are made harmless as they are in the others.
 fn unlisted_warning(rules: NoticeRules, parent: Parent) -> Text {
   listed = rules.employers.map((name, _) => "\"{name}\"").join(", ")
   why = "the scheme lists {listed}, but not \"{parent.employer}\""
-  unicode.format_table([["{parent.name} gets the usual notice: {why}."]], [])
+  harmless_line("{parent.name} gets the usual notice: {why}.")
 }
 
 fn notice_row(plan: Plan, notice: Notice) -> Row {
@@ -305,3 +313,6 @@ fn section(title: Str, take header: Row, alignments: [Align], take rows: List<Ro
   rows.insert(0, header)
   "{title}\n{unicode.format_table(rows, alignments)}"
 }
+
+// The line is a table of one cell, so that its names are made harmless as they are in the others.
+fn harmless_line(line: Str) -> Text { unicode.format_table([[line]], []) }
