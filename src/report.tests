@@ -268,6 +268,7 @@ data June {
   days: Str = `"reserved_days_each": 10, "shared_days": 20`,
   more_levels: Str = "",
   together: Int = 5,
+  together_months: Int = 15,
   deadlines: Str = "",
   employers: Str = `{}`,
   preschool: Str = "2027-06-28",
@@ -295,7 +296,7 @@ fn Worker.written(self, name: Str) -> Text {
 fn June.report(self) -> Text {
   scheme = """
     \{"levels": [\{"name": "income", {@days}, "pay": \{"daily_minimum": 800}}{@more_levels}],
-      "together": \{"days": {@together}, "before_age_months": 15}, "deadlines": [{@deadlines}],
+      "together": \{"days": {@together}, "before_age_months": {@together_months}}, "deadlines": [{@deadlines}],
       "notice": \{"usual": \{"months": 2}, "employers": {@employers}}}
     """
   stretch = if @stretch == "" { "" } else { "\"stretch\": {@stretch}," }
@@ -401,6 +402,56 @@ test "the first parent's name has its control characters made harmless under the
   plan = example_plan.replace("Elin", `A\u001b\nB`)
   expect shown(report_from(scheme, plan), 1).last()
     == elin_is_first.replace("Elin", "A\u{fffd}\u{fffd}B")
+}
+
+test "a row of unpaid days doesn't span paid ones" {
+  both = ["2028-12-27", "2029-07-02"].map(date => paid_weekdays(date, date))
+  expect refusals_with(both, both + [paid_weekdays("2029-03-05", "2029-03-30")]) == [
+    "Jonas|income|2028-12-27|2028-12-27|1|the child is too old for days together",
+    "Jonas|income|2029-07-02|2029-07-02|1|the child is too old for days together",
+    elin_is_first,
+  ]
+}
+
+fn one_day(date: Str, leave: Str = `"paid": 1`) -> Text {
+  paid_weekdays("2027-{date}", "2027-{date}").replace(`"paid": 1`, leave)
+}
+
+test "a row goes on past another level's leave and a day that's paid in part" {
+  both = ["06-07", "06-21", "06-28", "07-07"].map(date => one_day(date))
+  jonas = both + [
+    paid_weekdays("2027-06-14", "2027-06-18"),
+    one_day("06-22", `"paid": 1, "level": "flat"`),
+    one_day("06-23"),
+  ]
+
+  report = June {
+    more_levels: flat_level,
+    together: 0,
+    together_months: 1,
+    elin: Worker { leave: (both + [one_day("06-23", `"paid": 0.5`)]).join(",") },
+    jonas: Worker { leave: jonas.join(",") },
+  }.report()
+
+  expect report.contains("""
+    parent  level   first       last         days  why
+    Jonas   income  2027-06-07  2027-06-07      1  the days together are used up
+    Jonas   income  2027-06-21  2027-06-28  2 1/2  the days together are used up
+    Jonas   income  2027-07-07  2027-07-07      1  the child is too old for days together
+    {elin_is_first}
+
+    Gaps in care
+    """)
+}
+
+test "a row goes on past weekends, vacation and unpaid leave" {
+  (days_off, second_week, count) =
+    each(("", "", 12), (`"2027-06-14..2027-06-18"`, "", 7), ("", `, {"mon-fri": {"unpaid": 1}}`, 7))
+
+  jonas = Worker { days_off, leave: paid_weekdays("2027-06-07", "2027-06-27", second_week) }
+  family = June { days: `"reserved_days_each": 3, "shared_days": 0`, elin: Worker {}, jonas }
+  expect shown(family.report(), 1)[2..]
+    == ["Jonas|income|2027-06-10|2027-06-25|{count}|their own and the shared days are gone"]
 }
 
 test "a misspelled or blank employer keeps the usual date, and is pointed out" {
