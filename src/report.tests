@@ -56,34 +56,37 @@ fn expected_balance(scheme: Scheme, plan: Plan, expected: Model) -> List<Text> {
   )
 }
 
-data Unpaid { date: Date, eighths: Int, whose: Text, why: Text }
+// A date with leave that's planned as paid. If it's paid in full, `why` is empty.
+data Planned { date: Date, refused: Int, whose: Text, why: Text }
 
 fn expected_refusals(scheme: Scheme, plan: Plan, expected: Model) -> List<Text> {
-  var unpaid = List<Unpaid>()
+  var planned = List<Planned>()
   for at, reasons in expected.reasons {
     date = later(plan.born, at)
     for who, parent in plan.parents {
-      why = match reasons[who] else continue {
-        :no_days_left => "their own and the shared days are gone"
-        :no_days_together_left => "the days together are used up"
-        :too_old_for_together => "the child is too old for days together"
+      why = match reasons[who] {
+        none => ""
+        some(:no_days_left) => "their own and the shared days are gone"
+        some(:no_days_together_left) => "the days together are used up"
+        some(:too_old_for_together) => "the child is too old for days together"
       }
 
       leave = model.leave_of(parent, date)
+      if leave.paid == 0 { continue }
       whose = "{parent.name}|{scheme.levels[leave.level].name}"
-      unpaid.push(Unpaid { date, eighths: leave.paid - expected.paid[at][who], whose, why })
+      planned.push(Planned { date, refused: leave.paid - expected.paid[at][who], whose, why })
     }
   }
 
   var rows = List<Text>()
-  for day in unpaid {
-    alike = unpaid.filter(other => other.whose == day.whose and other.why == day.why)
-    if day != alike[0] { continue }
-    total = in_days(alike.sum(other => other.eighths))
-    rows.push("{day.whose}|{day.date}|{alike[alike.size - 1].date}|{total}|{day.why}")
+  for day in planned.filter(each => each.why != "") {
+    own = planned.filter(other => other.whose == day.whose)
+    run = own.chunks_by(other => other.why).first_where(each => each[0] == day) else continue
+    total = in_days(run.sum(other => other.refused))
+    rows.push("{day.whose}|{day.date}|{run[run.size - 1].date}|{total}|{day.why}")
   }
 
-  if unpaid.any(day => day.why.contains("together")) { rows.push(elin_is_first) }
+  if planned.any(day => day.why.contains("together")) { rows.push(elin_is_first) }
   titled("Planned days that won't be paid", "parent|level|first|last|days|why", rows)
 }
 
@@ -452,6 +455,37 @@ test "a row goes on past weekends, vacation and unpaid leave" {
   family = June { days: `"reserved_days_each": 3, "shared_days": 0`, elin: Worker {}, jonas }
   expect shown(family.report(), 1)[2..]
     == ["Jonas|income|2027-06-10|2027-06-25|{count}|their own and the shared days are gone"]
+}
+
+test "a date with paid leave is in one row for its reason if it's refused, and else in none" (
+  seed: u64,
+) {
+  (scheme, plan) = if each(false, true) {
+    random_stretching_family(seed)
+  } else {
+    random_family(seed)
+  }
+
+  overview = Overview(scheme, plan)
+  rows = shown(render(scheme, plan, overview), 1)
+  for who, parent in (overview.stretched?.plan else plan).parents {
+    for day in overview.timeline.days {
+      leave = model.leave_of(parent, day.date)
+      if leave.paid == 0 { continue }
+      var reasons = List<Text>()
+      for row in rows {
+        cells = row.strip_prefix("{parent.name}|{scheme.levels[leave.level].name}|") else continue
+        [first, last, _, why] = cells.split('|').list() else panic("a row has six cells")
+        if first <= "{day.date}" <= last { reasons.push(why) }
+      }
+
+      if day.parents[who].refusal is some(refusal) {
+        expect reasons is [only] and only == explanation(refusal.reason)
+      } else {
+        expect reasons == []
+      }
+    }
+  }
 }
 
 test "a misspelled or blank employer keeps the usual date, and is pointed out" {
