@@ -20,6 +20,7 @@
 14. Rounding up only adds leave on dates that stretching had already chosen for me.
 15. If we don't ask for rounding, our report is the same as it was before there was `round_up`.
 16. In any one month, a day of leave costs me at most twice what an average working day earns.
+17. Within a row of unpaid days, every date that I planned as paid at that level is refused, wholly or partly, for the reason shown.
 
 ## Other rules
 - Parents are assumed to stagger their hours. Only what exceeds one full day between them is a gap in care, or is taken together.
@@ -32,6 +33,7 @@
 - When both can't be paid on one date, the parent who's listed first is paid first.
 - A day is paid in part if only a part is left. A level that runs out never falls back on another.
 - If an unpaid day has several reasons, one is given: that no days are left, then that the child is too old for days together, and last that those are used up.
+- Leave that stretching adds ends a row of unpaid days, like any that's paid. Vacation has no leave, so it doesn't.
 - A parent whose day isn't paid still stays home, so a refusal makes no gap in care.
 - A child reaches an age on the same day of the month, or on the last day of a shorter month. A deadline applies before anything is drawn on that date.
 - Deadlines at the same age apply in the scheme's order, and each shows what it takes.

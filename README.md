@@ -35,7 +35,9 @@ Every fraction is a whole number of eighths of a full working day. A parent work
 Vacation saves days. On a date in their own `days_off`, even at a weekend, a parent is at home on their salary and has no leave, whatever a period says. The period's weeks keep taking turns, and it gets no longer. Leave on one of the `holidays` is drawn, and costs salary, as on any other day. A date that's in both lists is vacation.
 
 ## Days that won't be paid
-The report lists these under "Planned days that won't be paid". If either limit on days together refuses any leave, a line under the rows says that the parent who's listed first is paid first.
+The report lists these under "Planned days that won't be paid". A row is for one parent, level and reason. It ends once that parent has a date with paid leave at that level which is paid in full, or refused for another reason. Other dates, such as weekends, don't end it. Rows go by first date, and then by the parent who's listed first.
+
+If either limit on days together refuses any leave, a line under the rows says that the parent who's listed first is paid first.
 
 ## Stretching the days
 Write the time that you're home as `unpaid` leave, add `stretch` to the plan, and the report says which of it to take paid. [examples/stretch.json](examples/stretch.json) is the example family with all of its leave unpaid at the first level, and this line:
@@ -107,7 +109,7 @@ pub fn leave_to_claim(scheme: Scheme, plan: Plan) -> List<Addition> {
 ```
 
 ## What's proved
-The proofs are about the library, from a `Scheme` and a `Plan` to their `Overview`. It only fails if an age limit or a notice would fall outside the years 0 to 9999. Leave that stretching adds counts below as leave that's planned as paid. For every scheme and plan that gets an answer:
+The proofs are about the library, from a `Scheme` and a `Plan` to their `Overview`, and about gathering its refusals into rows. The library only fails if an age limit or a notice would fall outside the years 0 to 9999. Leave that stretching adds counts below as leave that's planned as paid. For every scheme and plan that gets an answer:
 
 **Days**
 - Used, remaining and expired days are whole eighths, and add up to the scheme's entitlement, for each level's reserved and shared days. What a parent is counted as having used is what they were paid.
@@ -116,6 +118,7 @@ The proofs are about the library, from a `Scheme` and a `Plan` to their `Overvie
 - The days together are what the two are paid beyond one full day on a date. They stay within the scheme's number and its age limit.
 - A parent on vacation is at home, nothing is drawn or refused for them, and all of that date's usual hours count as salaried. Turning those hours into a month's salary is only tested.
 - Outside vacation, all leave that's planned as paid is paid or refused, and nothing else is paid. A refusal's reason is true when that day ends: the parent has no days left at that level, or they're listed second and a limit on days together stops them.
+- Every refusal is in a row of unpaid days for its parent and level. Within a row, all of that parent's dates with paid leave at that level are refused, wholly or partly, for its reason. A row's count of days, the rows' order, that none ends early, and printing them are only tested.
 
 **Deadlines**
 - From a deadline on, no more is paid than it lets the family keep.
@@ -146,7 +149,7 @@ The proofs are about the library, from a `Scheme` and a `Plan` to their `Overvie
 ## What's only tested
 - Which leave stretching chooses and when it stops, including `from` and `monthly_income`, and that its list is in order with nothing twice.
 - That a date is rounded up whenever it can be, and that rounding takes no paid leave or kept days that stretching had made room for.
-- Reading the files and writing the report, so all that lies between the library and the command's user.
+- Reading the files and writing the report, so all else that lies between the library and the command's user.
 - Each month's income, apart from that limit on what a day costs, and its count of days drawn.
 - That no gap or notice is listed twice, that gaps are in order, and that each period has a notice of its own.
 - That nothing panics. Sums and indexes that aren't proved safe are checked at run time.

@@ -34,9 +34,16 @@ test "a plan that asks for too much is shown what won't be paid, and why" {
     """
   expect report_on(scheme, example_plan).contains(expected)
 
+  // His Thursdays are paid, so each Wednesday has its own row.
   plan = example_plan.replace(`"wed": {"paid": 0.5},`, `"wed": {"paid": 1},`)
-  expect report_on(example_scheme, plan)
-    .contains("Jonas   income  2028-09-13  2028-10-04     2  the child is too old")
+  expect report_on(example_scheme, plan).contains("""
+    parent  level   first       last        days  why
+    Jonas   income  2028-09-13  2028-09-13   1/2  the child is too old for days together
+    Jonas   income  2028-09-20  2028-09-20   1/2  the child is too old for days together
+    Jonas   income  2028-09-27  2028-09-27   1/2  the child is too old for days together
+    Jonas   income  2028-10-04  2028-10-04   1/2  the child is too old for days together
+    Elin is listed first in the plan, and so is paid first when both can't be.
+    """)
 }
 
 test "an employer's name that was pasted with a no-break space gets that employer's notice" {

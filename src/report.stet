@@ -12,6 +12,7 @@ import ./leave/scheme { NoticePeriod, NoticeRules, Scheme }
 import ./leave/stretch { Addition }
 import ./leave/timeline { Day, Expiry, Reason, Timeline }
 import ./leave/units { Eighths, Who, days_text, full_day }
+import ./refusals { RefusedDays, refused_days }
 
 type Row = List<Text>
 
@@ -75,47 +76,30 @@ fn pot_row(level: Str, owner: Str, pot: Pot, used_by: [Eighths; 2]) -> Row {
   ]
 }
 
-// All the days that one parent is refused at one level, for one reason.
-data RefusedDays { first: Date, last: Date, amount: Eighths = 0 }
-
 fn refusals_section(scheme: Scheme, plan: Plan, days: [Day]) -> Text {
-  var groups = Map<(Who, Size, Reason), RefusedDays>()
-  for day in days {
-    for who, own in day.parents {
-      refusal = own.refusal else continue
-      edit group = groups.get_or_insert((who, own.level, refusal.reason), RefusedDays {
-        first: day.date,
-        last: day.date,
-      })
-
-      group.last = day.date
-      group.amount += refusal.amount
-    }
-  }
-
-  var rows = List<Row>()
-  for (who, level, reason), group in groups {
-    rows.push([
-      plan.parents[who].name,
-      scheme.levels[level].name,
-      "{group.first}",
-      "{group.last}",
-      days_text(group.amount),
-      explanation(reason),
-    ])
-  }
-
+  refused = refused_days(days)
   text = section(
     "Planned days that won't be paid",
     ["parent", "level", "first", "last", "days", "why"],
     [:left, :left, :left, :left, :right],
-    rows,
+    refused.map(each => refusals_row(scheme, plan, each)),
   )
 
-  if not groups.any(((_, _, reason), _) => is_limit_on_together(reason)) { return text }
+  if not refused.any(each => is_limit_on_together(each.reason)) { return text }
   first = plan.parents[0].name
-  text
-    + harmless_line("{first} is listed first in the plan, and so is paid first when both can't be.")
+  order = "{first} is listed first in the plan, and so is paid first when both can't be."
+  text + harmless_line(order)
+}
+
+fn refusals_row(scheme: Scheme, plan: Plan, refused: RefusedDays) -> Row {
+  [
+    plan.parents[refused.who].name,
+    scheme.levels[refused.level].name,
+    "{refused.first}",
+    "{refused.last}",
+    days_text(refused.amount),
+    explanation(refused.reason),
+  ]
 }
 
 fn is_limit_on_together(reason: Reason) -> Bool {
