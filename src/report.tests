@@ -801,5 +801,34 @@ test "rounding doesn't take back leave that stretching got paid after all" {
   expect shown(report, 6)[2..4] == ["2027-06|Elin|income|3|7-9", "2027-08|Elin|flat|1/8|9 (1/8)"]
 }
 
+fn not_rounded(dates: Str) -> Text {
+  "Not rounded up: {dates}, whose rest wouldn't be paid or would cost paid leave or kept days."
+}
+
+const example_stretch: Str = embed "../examples/stretch.json"
+
+test "the dates that rounding leaves are counted" {
+  plan = example_stretch.replace(`{"income": 30}`, `{"income": 205}, "round_up": true`)
+  expect report_from(example_scheme, plan).contains("\n{not_rounded("10 dates")}\nLowest month: ")
+  expect shown(unpaid_summer(`{"keep": {"income": 25}, "round_up": true}`).report(), 6)[2..] == [
+    "2027-06|Elin|income|2 1/2|7-8, 9 (1/2)",
+    "2027-07|Elin|income|12 1/2|1-2, 5-9, 12-16, 19 (1/2)",
+    not_rounded("2 dates"),
+    "Lowest month: 2027-06, at 54000.00",
+  ]
+}
+
+test "a single date that rounding leaves is counted, and one that it fills isn't" {
+  stretch = `{"monthly_income": 53700, "keep": {"income": 24}, "round_up": true}`
+  leave = `{"from": "2027-08-01", "to": "2027-08-01", "weeks": [{"sun": {"paid": 0.5}}]}`
+  expect shown(June { ..unpaid_summer(stretch), jonas: Worker { leave } }.report(), 6)[2..] == [
+    "2027-06|Elin|income|3|7-9",
+    "2027-07|Elin|income|12 1/8|1-2, 5-9, 12-16, 19 (1/8)",
+    not_rounded("1 date"),
+    "Lowest month: 2027-07, at 53700.00",
+    "Months under 53700.00: none",
+  ]
+}
+
 expect [1, 11, 12, 13, 24].map(months => age_text(months))
   == ["1 month", "11 months", "1 year", "13 months", "2 years"]
