@@ -210,6 +210,7 @@ fn expected_stretching(scheme: Scheme, plan: Plan, expected: StretchModel) -> Li
   }
 
   var lines = titled("Days added by stretching", "month|parent|level|days|dates", rows)
+  if expected.unrounded > 0 { lines.push(not_rounded(counted(expected.unrounded, "date"))) }
   from = plan.stretch?.from else plan.born
   months = expected.months.filter(each => each.month.last_day() >= from)
   lowest = months.filter(each => months.all(other => each.total() <= other.total()))[0]

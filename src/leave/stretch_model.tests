@@ -24,6 +24,7 @@ pub data StretchModel {
   months: List<Month>,
   events: Set<Event>,  // What happened on the way, so that a test can tell which cases it reached.
   rounding_events: Set<Event>,
+  unrounded: Int,  // How many dates rounding tried and left, for both parents.
 }
 
 data Unpaid { date: Date, who: Int, level: Int, rate: Int, left: Int, added: Int = 0 }
@@ -73,7 +74,7 @@ pub fn StretchModel.new(scheme: Scheme, original: Plan) -> StretchModel {
     months = income.by_month(scheme.levels, plan, laid_out.days)
   }
 
-  var rounding_events = Set<Event>()
+  var rounding_events = Set<Event>(), unrounded = 0
   for edit tried in unpaid {
     at = time.days_between(plan.born, tried.date)
     rest = model.leave_of(plan.parents[tried.who], tried.date).unpaid
@@ -82,7 +83,10 @@ pub fn StretchModel.new(scheme: Scheme, original: Plan) -> StretchModel {
     outcome = lay_out(scheme, trial)
     event = judge(asked, laid_out, outcome, tried.who, at, rest)
     rounding_events.add(event)
-    if event is not :added | :frees_leave { continue }
+    if event is not :added | :frees_leave {
+      unrounded += 1
+      continue
+    }
 
     tried.added += rest
     plan = trial
@@ -94,7 +98,7 @@ pub fn StretchModel.new(scheme: Scheme, original: Plan) -> StretchModel {
     Addition { date: each.date, who: each.who, level: each.level, amount: each.added }
   })
 
-  StretchModel { plan, added, timeline: laid_out, months, events, rounding_events }
+  StretchModel { plan, added, timeline: laid_out, months, events, rounding_events, unrounded }
 }
 
 fn Unpaid.is_to_try_in(self, month: Month) -> Bool {
