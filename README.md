@@ -75,7 +75,9 @@ This is a fixed rule, which may miss a better choice. A plan with `stretch` can 
 
 With `"round_up": true`, stretching first runs as above. Then each date on which it turned only a part of a parent's unpaid leave into paid gets the rest too, at the same level. That goes by date, and then by the parent who's listed first. Even a single eighth is rounded up, but to no more than the date's unpaid leave, so half a day of it is shown as "(1/2)". The whole report is of the rounded plan, and a month may end further above `monthly_income`. The example family would draw 190 1/2 days instead of 182 1/2.
 
-The whole rest of a date has to pass step 3. So a date keeps its fraction if the rest wouldn't all be paid, or would cost either parent paid leave, or days that you asked to `keep`.
+The whole rest of a date has to pass step 3. So a date keeps its fraction if the rest wouldn't all be paid, or would cost either parent paid leave, or days that you asked to `keep`. It doesn't get a part of the rest. The report adds up both parents' counts of such dates, and if there are any, says so before "Lowest month":
+
+    Not rounded up: 10 dates, whose rest wouldn't be paid or would cost paid leave or kept days.
 
 ## Limits
 - Plans have no clock times, and parents are assumed to stagger their hours. So two who both work mornings are shown no gap.
@@ -96,7 +98,7 @@ pub fn uncovered_dates(scheme_json: Str, plan_json: Str) -> List<Text> {
 }
 ```
 
-If the plan has a `stretch`, the overview is of the stretched plan, and its `stretched` has that `plan` and what was `added`, including any rounding. You can also ask for just those two:
+If the plan has a `stretch`, the overview is of the stretched plan, and its `stretched` has that `plan` and what was `added`, including any rounding. With `round_up`, its `partial_count()` is the number of dates that weren't rounded up. You can also ask for just that part:
 
 ```stet
 import ./leave/plan { Plan, Stretch }
@@ -148,7 +150,7 @@ The proofs are about the library, from a `Scheme` and a `Plan` to their `Overvie
 
 ## What's only tested
 - Which leave stretching chooses and when it stops, including `from` and `monthly_income`, and that its list is in order with nothing twice.
-- That a date is rounded up whenever it can be, and that rounding takes no paid leave or kept days that stretching had made room for.
+- That a date is rounded up whenever it can be, and is counted when it can't, and that rounding takes no paid leave or kept days that stretching had made room for.
 - Reading the files and writing the report, so all else that lies between the library and the command's user.
 - Each month's income, apart from that limit on what a day costs, and its count of days drawn.
 - That no gap or notice is listed twice, that gaps are in order, and that each period has a notice of its own.

@@ -9,7 +9,7 @@ import ./leave/notice { Notice }
 import ./leave/overview { Overview }
 import ./leave/plan { Parent, Plan, Stretch }
 import ./leave/scheme { NoticePeriod, NoticeRules, Scheme }
-import ./leave/stretch { Addition }
+import ./leave/stretch { Addition, Stretched }
 import ./leave/timeline { Day, Expiry, Reason, Timeline }
 import ./leave/units { Eighths, Who, days_text, full_day }
 import ./refusals { RefusedDays, refused_days }
@@ -29,7 +29,8 @@ pub fn render(scheme: Scheme, plan: Plan, overview: Overview) -> Text {
   if plan.stretch is some(asked) and overview.stretched is some(stretched) {
     from = (asked.from else plan.born).year_month()
     months = overview.months[plan.born.year_month().months_until(from)..]
-    sections.push(additions_section(scheme, plan, stretched.added) + lean_months(asked, months))
+    additions = additions_section(scheme, plan, stretched.added)
+    sections.push(additions + unrounded_line(asked, stretched) + lean_months(asked, months))
   }
 
   sections.join("\n")
@@ -280,6 +281,15 @@ fn runs_in(added: [Addition]) -> List<Run> {
 fn run_text(run: Run) -> Text {
   days = if run.first == run.last { "{run.first}" } else { "{run.first}-{run.last}" }
   if run.amount == full_day { days } else { "{days} ({days_text(run.amount)})" }
+}
+
+fn unrounded_line(asked: Stretch, stretched: Stretched) -> Text {
+  count = stretched.partial_count()
+  if not asked.round_up or count == 0 { return "" }
+
+  // with_noun would write 1,200, and the report's counts of days have no commas.
+  dates = if count == 1 { "1 date" } else { "{count} dates" }
+  "Not rounded up: {dates}, whose rest wouldn't be paid or would cost paid leave or kept days.\n"
 }
 
 // `months` are those that stretching could add to.

@@ -764,6 +764,7 @@ test "rounding goes by date, and leaves a date whose whole rest can't be spared"
     "2027-06|Elin|income|3|7-9",
     "2027-07|Elin|income|12 1/8|1-2, 5-9, 12-16, 19 (1/8)",
     "2027-08|Elin|income|12 1/8|2-6, 9-13, 16-17, 18 (1/8)",
+    not_rounded("2 dates"),
     "Lowest month: 2027-07, at 53700.00",
     "Months under 53700.00: none",
   ]

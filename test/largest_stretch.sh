@@ -23,7 +23,8 @@ grep -Eq '^income +either +300 .* 0 +0$' out
 # The days are gone, so no date can be rounded up.
 sed 's/"stretch":{/&"round_up":true/' plan.json > rounded.json
 timeout 2 "$PROGRAM" scheme.json rounded.json > rounded
-diff out rounded
+grep -q '^Not rounded up: 70 dates, ' rounded
+grep -v '^Not rounded up: ' rounded | diff out -
 
 # The most work that the limit allows: all 80,000 eighths of 5,000 dates are added.
 cat > scheme.json <<'END'
@@ -45,3 +46,9 @@ sed 's/"daily_minimum": 1000000000000/"daily_minimum": 800/' scheme.json > modes
 sed 's/"stretch":{/&"monthly_income":32100,"round_up":true/' plan.json > rounded.json
 "$PROGRAM" modest.json rounded.json > out
 test "$(grep -Ec '^[0-9-]+ +A +income +21 +1-21$' out)" = 163
+
+# A is paid half of every date, and there are no days together. So B's other halves all stay.
+sed 's/"days": 5000/"days": 0/' modest.json > apart.json
+sed 's/"stretch":{/&"round_up":true/; s/"unpaid":1/"paid":0.5/' plan.json > rounded.json
+"$PROGRAM" apart.json rounded.json > out
+grep -q '^Not rounded up: 5000 dates, ' out

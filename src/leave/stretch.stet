@@ -117,6 +117,12 @@ pub fn Stretched.new(scheme: Scheme, plan: Plan) -> Stretched {
   Stretched { plan: stretched, added: additions(plan, chosen) }
 }
 
+// Counts the additions that left some of their date's leave unpaid. With `round_up`, those are the
+// dates that rounding tried and left.
+pub fn Stretched.partial_count(self) -> Int {
+  @added.count(each => @plan.parents[each.who].day(each.date).leave.unpaid > 0)
+}
+
 // Rounding takes back nothing that stretching adds without it, and only adds more on the dates that
 // stretching chose for that parent.
 pub proof fn rounding_keeps_to_chosen_dates(scheme: Scheme, plan: Plan, date: Date, who: Who) {
