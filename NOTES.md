@@ -1,7 +1,7 @@
 # Notes
 
 ## Open questions
-- What should `round_up` do with a date whose rest wouldn't be paid, or would cost other leave or kept days? The ticket rounds every date, but rules 12 and 13 forbid that. For now such a date keeps the fraction that stretching gave it. It doesn't get a part of the rest, which would spend days and still leave a fraction.
+None.
 
 ## Rules that must always hold
 1. Our days are counted in whole eighths, and those used, remaining and expired add up to our entitlement.
@@ -13,12 +13,12 @@
 7. If I tell my employer by the date shown, I've given the full notice.
 8. Leave that I plan as paid, outside my vacation, is paid, unless I have no days left or a limit on days together stops it, and I'm told which.
 9. No day expires before its deadline, or if the deadline lets us keep it.
-10. My vacation never costs me a day of leave or any salary.
+10. On its own dates, my vacation never costs me a day of leave or any salary.
 11. If the scheme lists employers and doesn't know mine, I'm told so wherever I'm given a date to notify them.
 12. Stretching never costs either of us leave that would have been paid without it, or days that we asked to keep.
 13. Stretching only turns our unpaid leave into leave that is really paid. Our salaries, gaps in care and notices stay the same.
 14. Rounding up only adds leave on dates that stretching had already chosen for me.
-15. If we don't ask for rounding, our report is the same as it was before there was `round_up`.
+15. Rounding changes nothing unless we ask for it.
 16. In any one month, a day of leave costs me at most twice what an average working day earns.
 17. Within a row of unpaid days, every date that I planned as paid at that level is refused, wholly or partly, for the reason shown.
 
@@ -51,6 +51,7 @@
 - `keep` is judged on the plan's last day. A deadline after that can still take the kept days, as the report's forecast shows.
 - The month of `from` is judged by its whole total, including the dates before `from`.
 - Leave that stretching or rounding adds before a deadline can leave room to keep other days, so that planned leave which was refused is paid after all. That counts in its month's total, but isn't listed as added.
+- A date whose whole rest can't be spared keeps the fraction that stretching gave it.
 - Rounding tries each date once, and judges it against the plan as stretched and rounded so far. So it doesn't take back paid leave or kept days that stretching had made room for.
 - These are refused: periods of one parent that overlap, a weekday that's named twice in a week, two parents, levels or employers with one name, and a salary with no working time.
 - Dates are in the years 0 to 9999, a count of days is at most 10 million, and an amount is at most a trillion kronor.

@@ -82,6 +82,7 @@ The whole rest of a date has to pass step 3. So a date keeps its fraction if the
 ## Limits
 - Plans have no clock times, and parents are assumed to stagger their hours. So two who both work mornings are shown no gap.
 - A deadline takes days in a fixed order, which [NOTES.md](NOTES.md) gives, whatever is planned. So it can keep the reserved days of a parent who plans none, while the other's later leave goes unpaid.
+- Vacation costs no leave on its own dates. But the days that it saves can change what the other parent draws or what a deadline keeps, and so leave later leave unpaid.
 - A scheme has only the rules above. It can't say that some fractions aren't paid, that one level must be drawn first, that days together can't be reserved days, that a paid weekend needs leave next to it, or that leave may start before the birth.
 
 ## The library
@@ -142,7 +143,7 @@ The proofs are about the library, from a `Scheme` and a `Plan` to their `Overvie
 - The gaps and notices are those of the plan as it was written.
 - Each of the plan's dates that a parent gains leave on is listed, and each listed amount and level is what was added.
 - Rounding only adds leave, and only on dates that stretching had already chosen for that parent. A date that it changes gets all of its unpaid leave.
-- Without `round_up`, the rounding step changes nothing. That the report is then the same as before there was `round_up` is only tested.
+- Without `round_up`, the rounding step changes nothing.
 - Three more rules are checked on every call, after any rounding, and the program panics rather than break one. That it never has to is only tested.
   - All that was added is paid.
   - Neither parent is paid less leave on any date than in the plan as written.
