@@ -27,10 +27,6 @@ proof fn takes_once(dates: [Date], without: Parent, away: Parent, date: Date) {
 
   claim dates.sum(each => taken_on(each, away)) - dates.sum(each => taken_on(each, without))
     == if dates.has(date) { taken_on(date, away) - taken_on(date, without) } else { 0 }
-
-  if dates.find(date) is some(at) {
-    sum_differs_at(dates, at, each => taken_on(each, away), each => taken_on(each, without))
-  }
 }
 
 // A turn of three weeks has more than half of a month's work. A shorter one makes no month thin,
@@ -45,7 +41,6 @@ proof fn has_half_the_average(month: YearMonth, work: Rota<Portion>) {
   if work.weeks.size <= 2 {
     fortnight_has_two_weeks(dates[..14], work)
     fortnight_has_two_weeks(dates[14..28], work)
-    prove dates == dates[..14] + dates[14..28] + dates[28..]
     prove dates.sum(date => Int(work.on(date))) * work.weeks.size >= 4 * work_per_turn(work)
   }
 }
