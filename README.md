@@ -37,7 +37,7 @@ Vacation saves days. On a date in their own `days_off`, even at a weekend, a par
 ## Days that won't be paid
 The report lists these under "Planned days that won't be paid". A row is for one parent, level and reason. It ends once that parent has a date with paid leave at that level which is paid in full, or refused for another reason. Other dates, such as weekends, don't end it. Rows go by first date, and then by the parent who's listed first.
 
-If either limit on days together refuses any leave, a line under the rows says that the parent who's listed first is paid first.
+When both parents can't be paid on one date, the one who's listed first is paid first. If either limit on days together refuses any leave, a line under the rows says so.
 
 ## Stretching the days
 Write the time that you're home as `unpaid` leave, add `stretch` to the plan, and the report says which of it to take paid. [examples/stretch.json](examples/stretch.json) is the example family with all of its leave unpaid at the first level, and this line:
@@ -81,12 +81,12 @@ The whole rest of a date has to pass step 3. So a date keeps its fraction if the
 
 ## Limits
 - Plans have no clock times, and parents are assumed to stagger their hours. So two who both work mornings are shown no gap.
-- A deadline takes days in a fixed order, which [NOTES.md](NOTES.md) gives, whatever is planned. So it can keep the reserved days of a parent who plans none, while the other's later leave goes unpaid.
+- A deadline takes the last level first, and a level's shared days before its reserved ones, whatever is planned. So it can keep the reserved days of a parent who plans none, while the other's later leave goes unpaid.
 - Vacation costs no leave on its own dates. But the days that it saves can change what the other parent draws or what a deadline keeps, and so leave later leave unpaid.
 - A scheme has only the rules above. It can't say that some fractions aren't paid, that one level must be drawn first, that days together can't be reserved days, that a paid weekend needs leave next to it, or that leave may start before the birth.
 
 ## The library
-It's in src/leave/, and uses no files or clock. Build a `Scheme` and a `Plan` yourself, or read them from JSON, and ask for their `Overview`. Its amounts of time are in eighths. If you show a notice's date, pass on what its `is_employer_listed` says. From a module in src/:
+The library is in src/leave/, and uses no files or clock. It isn't a package, so only this project's modules can import it. Build a `Scheme` and a `Plan` yourself, or read them from JSON, and ask for their `Overview`. Its amounts of time are in eighths. If you show a notice's date, pass on what its `is_employer_listed` says. From a module in src/:
 
 ```stet
 import ./leave/files
