@@ -6,20 +6,7 @@ import ./leave/samples { example_plan, example_scheme }
 import ./leave/scheme { Together }
 import ./leave/stretch_model { StretchModel }
 import ./leave/writing { WrittenFamily }
-
-fn report_from(scheme_json: Str, plan_json: Str) -> Text {
-  scheme = files.read_scheme(scheme_json)
-  plan = files.read_plan(plan_json, scheme)
-  render(scheme, plan, Overview(scheme, plan))
-}
-
-// Returns a section's lines, with a | for each run of spaces between two cells.
-fn shown(report: Str, position: Int) -> List<Text> {
-  lines = (report.split_text("\n\n").get(position) else panic("a section is missing")).lines()
-  lines.map(
-    line => line.split_text("  ").map(cell => cell.trim()).filter(cell => cell != "").join("|")
-  )
-}
+import ./report/reading { report_from, section_count, shown }
 
 fn titled(title: Str, header: Str, rows: [Text]) -> List<Text> {
   if rows.is_empty() { return ["{title}: none"] }
@@ -167,13 +154,13 @@ fn expected_income(scheme: Scheme, plan: Plan, expected: Model) -> List<Text> {
 test "a random family's report says what the model does" (seed: u64) {
   WrittenFamily { scheme, plan, scheme_json, plan_json } = WrittenFamily(seed)
   (report, expected) = (report_from(scheme_json, plan_json), Model(scheme, plan))
-  expect report.split_text("\n\n").size == 6
-  expect shown(report, 0) == expected_balance(scheme, plan, expected)
-  expect shown(report, 1) == expected_refusals(scheme, plan, expected)
-  expect shown(report, 2) == expected_gaps(plan, expected)
-  expect shown(report, 3) == expected_expiries(scheme, expected)
-  expect shown(report, 4) == expected_notices(scheme, plan)
-  expect shown(report, 5) == expected_income(scheme, plan, expected)
+  expect section_count(report) == 6
+  expect shown(report, :balance) == expected_balance(scheme, plan, expected)
+  expect shown(report, :refusals) == expected_refusals(scheme, plan, expected)
+  expect shown(report, :gaps) == expected_gaps(plan, expected)
+  expect shown(report, :expiries) == expected_expiries(scheme, expected)
+  expect shown(report, :notices) == expected_notices(scheme, plan)
+  expect shown(report, :income) == expected_income(scheme, plan, expected)
 }
 
 // `amounts` has what was added on each day of a month, and 0 before and after those.
@@ -227,14 +214,14 @@ test "a stretched report has the model's days, and the gaps and notices that it 
   (scheme, plan) = random_stretching_family(seed)
   (report, stretched) = (render(scheme, plan, Overview(scheme, plan)), StretchModel(scheme, plan))
   expected = Model(scheme, stretched.plan)
-  expect report.split_text("\n\n").size == 7
-  expect shown(report, 0) == expected_balance(scheme, plan, expected)
-  expect shown(report, 1) == expected_refusals(scheme, stretched.plan, expected)
-  expect shown(report, 2) == expected_gaps(plan, Model(scheme, plan))
-  expect shown(report, 3) == expected_expiries(scheme, expected)
-  expect shown(report, 4) == expected_notices(scheme, plan)
-  expect shown(report, 5) == expected_income(scheme, stretched.plan, expected)
-  expect shown(report, 6) == expected_stretching(scheme, plan, stretched)
+  expect section_count(report) == 7
+  expect shown(report, :balance) == expected_balance(scheme, plan, expected)
+  expect shown(report, :refusals) == expected_refusals(scheme, stretched.plan, expected)
+  expect shown(report, :gaps) == expected_gaps(plan, Model(scheme, plan))
+  expect shown(report, :expiries) == expected_expiries(scheme, expected)
+  expect shown(report, :notices) == expected_notices(scheme, plan)
+  expect shown(report, :income) == expected_income(scheme, stretched.plan, expected)
+  expect shown(report, :stretching) == expected_stretching(scheme, plan, stretched)
 }
 
 // By the example's report, Elin draws 173 income days and 12 flat ones, and Jonas draws 142 1/2.
@@ -243,7 +230,7 @@ test "reserved days expire in their own parent's column, even when no shared one
     .replace(`"reserved_days_each": 90`, `"reserved_days_each": 200`)
     .replace("210", "0")
     .replace(`"age_months": 48, "keep_days": 96`, `"age_months": 18, "keep_days": 70`)
-  expect shown(report_from(scheme, example_plan), 3)[1..] == [
+  expect shown(report_from(scheme, example_plan), :expiries)[1..] == [
     "draw before|age|level|for Elin|for Jonas|for either",
     "2028-12-07|18 months|income|0|14 1/2|0",
     "2028-12-07|18 months|flat|0|0|78",
@@ -254,7 +241,7 @@ test "reserved days expire in their own parent's column, even when no shared one
 test "a notice is shown in its own unit" {
   scheme =
     example_scheme.replace(`{"months": 2}`, `{"weeks": 2}`).replace(`{"months": 3}`, `{"days": 1}`)
-  expect shown(report_from(scheme, example_plan), 4)[2..4] == [
+  expect shown(report_from(scheme, example_plan), :notices)[2..4] == [
     "2027-05-24|Elin|Klang Hörsel AB|2 weeks|2027-06-07|2028-01-28",
     "2027-06-06|Jonas|Region Skåne|1 day|2027-06-07|2027-06-25",
   ]
@@ -262,7 +249,7 @@ test "a notice is shown in its own unit" {
 
 test "a July of vacation in the middle of leave draws no days, and has its whole salary" {
   plan = example_plan.replace(`34500,`, `34500, "days_off": ["2028-07-03..2028-07-30"],`)
-  july = shown(report_from(example_scheme, plan), 5).filter(row => row.starts_with("2028-07"))
+  july = shown(report_from(example_scheme, plan), :income).filter(row => row.starts_with("2028-07"))
   expect july == ["2028-07|0|0.00|41000.00|0|0.00|34500.00|75500.00"]
 }
 
@@ -314,10 +301,10 @@ fn June.report(self) -> Text {
 test "a week of vacation has no leave, even at its weekend, and doesn't split the notice" {
   leave = paid_weekdays("2027-06-07", "2027-06-27", `, {"mon-sun": {"paid": 0.5, "unpaid": 0.5}}`)
   report = June { elin: Worker { days_off: `"2027-06-14..2027-06-20"`, leave } }.report()
-  expect shown(report, 0)[0] == "Days at the end of 2027-06-27"
-  expect shown(report, 2) == ["Gaps in care before preschool on 2027-06-28: none"]
-  expect shown(report, 4)[2..] == ["2027-04-07|Elin|Klang|2 months|2027-06-07|2027-06-25"]
-  expect shown(report, 5)[2..] == ["2027-06|10|8000.00|24000.00|0|0.00|44000.00|76000.00"]
+  expect shown(report, :balance)[0] == "Days at the end of 2027-06-27"
+  expect shown(report, :gaps) == ["Gaps in care before preschool on 2027-06-28: none"]
+  expect shown(report, :notices)[2..] == ["2027-04-07|Elin|Klang|2 months|2027-06-07|2027-06-25"]
+  expect shown(report, :income)[2..] == ["2027-06|10|8000.00|24000.00|0|0.00|44000.00|76000.00"]
 }
 
 test "no notice begins or ends on vacation, and a period that's all vacation has none" {
@@ -332,9 +319,9 @@ test "no notice begins or ends on vacation, and a period that's all vacation has
   }
 
   report = June { elin, jonas }.report()
-  expect shown(report, 0)[5] == "Taken together: 0 of 5"
-  expect shown(report, 4)[2..] == ["2027-04-10|Elin|Klang|2 months|2027-06-10|2027-06-24"]
-  expect shown(report, 5)[2..] == ["2027-06|11|8800.00|22000.00|0|0.00|44000.00|74800.00"]
+  expect shown(report, :balance)[5] == "Taken together: 0 of 5"
+  expect shown(report, :notices)[2..] == ["2027-04-10|Elin|Klang|2 months|2027-06-10|2027-06-24"]
+  expect shown(report, :income)[2..] == ["2027-06|11|8800.00|22000.00|0|0.00|44000.00|74800.00"]
 }
 
 test "leave on a holiday is drawn and costs salary, unless the date is vacation too" {
@@ -344,8 +331,8 @@ test "leave on a holiday is drawn and costs salary, unless the date is vacation 
   }
 
   report = June { holidays: `"2027-06-07", "2027-06-25"`, elin }.report()
-  expect shown(report, 4)[2..] == ["2027-04-07|Elin|Klang|2 months|2027-06-07|2027-06-23"]
-  expect shown(report, 5)[2..] == ["2027-06|13|10400.00|18000.00|0|0.00|44000.00|72400.00"]
+  expect shown(report, :notices)[2..] == ["2027-04-07|Elin|Klang|2 months|2027-06-07|2027-06-23"]
+  expect shown(report, :income)[2..] == ["2027-06|13|10400.00|18000.00|0|0.00|44000.00|72400.00"]
 }
 
 test "vacation is neither refused nor taken together" {
@@ -357,14 +344,14 @@ test "vacation is neither refused nor taken together" {
   jonas = Worker { employer: "Verket", leave: paid_weekdays("2027-06-07", "2027-06-13") }
   days = `"reserved_days_each": 8, "shared_days": 0`
   report = June { days, together: 3, elin, jonas }.report()
-  expect shown(report, 0)[5] == "Taken together: 2 of 3"
-  expect shown(report, 1)[2..]
+  expect shown(report, :balance)[5] == "Taken together: 2 of 3"
+  expect shown(report, :refusals)[2..]
     == ["Elin|income|2027-06-22|2027-06-23|2|their own and the shared days are gone"]
-  expect shown(report, 4)[2..] == [
+  expect shown(report, :notices)[2..] == [
     "2027-04-07|Jonas|Verket|2 months|2027-06-07|2027-06-11",
     "2027-04-10|Elin|Klang|2 months|2027-06-10|2027-06-23",
   ]
-  expect shown(report, 5)[2..] == ["2027-06|8|6400.00|24000.00|5|4000.00|34000.00|68400.00"]
+  expect shown(report, :income)[2..] == ["2027-06|8|6400.00|24000.00|5|4000.00|34000.00|68400.00"]
 }
 
 // The example's unpaid days, once each parent has these periods too.
@@ -372,7 +359,7 @@ fn refusals_with(elin: [Text], jonas: [Text]) -> List<Text> {
   list = `"leave": [`
   [start, between, end] = example_plan.split_text(list).list() else panic("there are two parents")
   plan = "{start}{list}{elin.join(",")},{between}{list}{jonas.join(",")},{end}"
-  shown(report_from(example_scheme, plan), 1)[2..]
+  shown(report_from(example_scheme, plan), :refusals)[2..]
 }
 
 const elin_is_first = "Elin is listed first in the plan, and so is paid first when both can't be."
@@ -398,13 +385,13 @@ test "the parents' order is pointed out just when a limit on days together chang
   (report, line) =
     (render(scheme, plan, overview), elin_is_first.replace("Elin", plan.parents[0].name))
   expect report.count("is listed first") == if is_limited { 1 } else { 0 }
-  expect (shown(report, 1).last() == line) == is_limited
+  expect (shown(report, :refusals).last() == line) == is_limited
 }
 
 test "the first parent's name has its control characters made harmless under the unpaid days" {
   scheme = example_scheme.replace(`"days": 60`, `"days": 10`)
   plan = example_plan.replace("Elin", `A\u001b\nB`)
-  expect shown(report_from(scheme, plan), 1).last()
+  expect shown(report_from(scheme, plan), :refusals).last()
     == elin_is_first.replace("Elin", "A\u{fffd}\u{fffd}B")
 }
 
@@ -454,7 +441,7 @@ test "a row goes on past weekends, vacation and unpaid leave" {
 
   jonas = Worker { days_off, leave: paid_weekdays("2027-06-07", "2027-06-27", second_week) }
   family = June { days: `"reserved_days_each": 3, "shared_days": 0`, elin: Worker {}, jonas }
-  expect shown(family.report(), 1)[2..]
+  expect shown(family.report(), :refusals)[2..]
     == ["Jonas|income|2027-06-10|2027-06-25|{count}|their own and the shared days are gone"]
 }
 
@@ -468,7 +455,7 @@ test "a date with paid leave is in one row for its reason if it's refused, and e
   }
 
   overview = Overview(scheme, plan)
-  rows = shown(render(scheme, plan, overview), 1)
+  rows = shown(render(scheme, plan, overview), :refusals)
   for who, parent in (overview.stretched?.plan else plan).parents {
     for day in overview.timeline.days {
       leave = model.leave_of(parent, day.date)
@@ -491,7 +478,8 @@ test "a date with paid leave is in one row for its reason if it's refused, and e
 
 test "a misspelled or blank employer keeps the usual date, and is pointed out" {
   employer = each("Region Skane", "")
-  notices = shown(report_from(example_scheme, example_plan.replace("Region Skåne", employer)), 4)
+  notices =
+    shown(report_from(example_scheme, example_plan.replace("Region Skåne", employer)), :notices)
   expect notices[3].starts_with("2027-04-07|Jonas|")
   expect notices.last()
     == "Jonas gets the usual notice: the scheme lists \"Region Skåne\", but not \"{employer}\"."
@@ -506,7 +494,7 @@ test "however an employer is mistyped, its parent gets either the right date or 
   var plan = files.read_plan(example_plan, scheme)
   plan.parents[1].employer =
     "{name.first_bytes(kept_start % 14)}{typo}{name.last_bytes(kept_end % 14)}"
-  notices = shown(render(scheme, plan, Overview(scheme, plan)), 4)
+  notices = shown(render(scheme, plan, Overview(scheme, plan)), :notices)
   is_in_time = notices[2].starts_with("2027-03-07|Jonas|")
   warnings = notices.count(line => line.starts_with("Jonas gets the usual notice"))
   expect warnings == if is_in_time { 0 } else { 1 }
@@ -519,7 +507,7 @@ test "a warning gives every listed employer in order, even one that has the usua
     jonas: Worker { employer: "Region Skane", leave: paid_weekdays("2027-06-21", "2027-06-27") },
   }.report()
 
-  expect shown(report, 4)[2..] == [
+  expect shown(report, :notices)[2..] == [
     "2027-04-07|Elin|klang hörsel ab|2 months|2027-06-07|2027-06-18",
     "2027-04-21|Jonas|Region Skane|2 months|2027-06-21|2027-06-25",
     `Jonas gets the usual notice: the scheme lists "Region Skåne", "Klang Hörsel AB", `
@@ -535,7 +523,7 @@ test "each parent is warned once, in the plan's order" {
     jonas: Worker { employer: "", leave: twice.join(", ") },
   }.report()
 
-  expect shown(report, 4)[2..] == [
+  expect shown(report, :notices)[2..] == [
     "2027-04-07|Jonas|2 months|2027-06-07|2027-06-11",
     "2027-04-14|Elin|Klang|2 months|2027-06-14|2027-06-18",
     "2027-04-21|Jonas|2 months|2027-06-21|2027-06-25",
@@ -553,14 +541,14 @@ test "a parent who has no notice gets no warning" {
   }
 
   report = June { employers: `{"Klang": {"weeks": 6}}`, elin, jonas }.report()
-  expect shown(report, 4)[2..] == ["2027-04-26|Elin|Klang|6 weeks|2027-06-07|2027-06-25"]
-  expect shown(report, 5)[2..] == ["2027-06|15|12000.00|14000.00|0|0.00|44000.00|70000.00"]
+  expect shown(report, :notices)[2..] == ["2027-04-26|Elin|Klang|6 weeks|2027-06-07|2027-06-25"]
+  expect shown(report, :income)[2..] == ["2027-06|15|12000.00|14000.00|0|0.00|44000.00|70000.00"]
 }
 
 test "every name in a warning has its control characters made harmless" {
   scheme = example_scheme.replace("Region Skåne", `A\nB`)
   plan = example_plan.replace("Elin", `C\u001bD`).replace("Klang Hörsel AB", `E\u202eF`)
-  expect shown(report_from(scheme, plan), 4)[7].replace("\u{fffd}", "?")
+  expect shown(report_from(scheme, plan), :notices)[7].replace("\u{fffd}", "?")
     == `C?D gets the usual notice: the scheme lists "A?B", but not "E?F".`
 }
 
@@ -572,8 +560,8 @@ fn unpaid_summer(stretch: Str) -> June {
 
 test "stretching stops at the first eighth that makes a month's income enough" {
   report = unpaid_summer(`{"monthly_income": 54250}`).report()
-  expect shown(report, 0)[4] == "income|either|20|5 3/4|0|14 1/4|0"
-  expect shown(report, 4)[2..] == ["2027-04-07|Elin|Klang|2 months|2027-06-07|2027-07-30"]
+  expect shown(report, :balance)[4] == "income|either|20|5 3/4|0|14 1/4|0"
+  expect shown(report, :notices)[2..] == ["2027-04-07|Elin|Klang|2 months|2027-06-07|2027-07-30"]
   expect report.ends_with("""
     2027-06       2 7/8   2300.00  8000.00            0     0.00  44000.00  54300.00
     2027-07      12 7/8  10300.00     0.00            0     0.00  44000.00  54300.00
@@ -590,7 +578,7 @@ test "stretching stops at the first eighth that makes a month's income enough" {
 
 test "with no income to stop at, stretching evens the months out until the days are gone" {
   family = June { ..unpaid_summer(`{}`), days: `"reserved_days_each": 10, "shared_days": 5` }
-  expect shown(family.report(), 6)[2..] == [
+  expect shown(family.report(), :stretching)[2..] == [
     "2027-06|Elin|income|2 1/2|7-8, 9 (1/2)",
     "2027-07|Elin|income|12 1/2|1-2, 5-9, 12-16, 19 (1/2)",
     "Lowest month: 2027-06, at 54000.00",
@@ -604,8 +592,8 @@ test "stretching leaves the shared days that the other parent's later leave need
     jonas: Worker { leave: paid_weekdays("2027-08-01", "2027-08-31") },
   }
 
-  expect shown(family.report(), 1) == ["Planned days that won't be paid: none"]
-  expect shown(family.report(), 6)[2..] == [
+  expect shown(family.report(), :refusals) == ["Planned days that won't be paid: none"]
+  expect shown(family.report(), :stretching)[2..] == [
     "2027-06|Elin|income|4|7-10",
     "2027-07|Elin|income|14|1-2, 5-9, 12-16, 19-20",
     "Lowest month: 2027-06, at 55200.00",
@@ -617,7 +605,7 @@ test "stretching begins at from, passes over vacation, and saves the days to kee
   var family =
     unpaid_summer(`{"from": "2027-07-07", "keep": {"income": 33}, "monthly_income": 62000}`)
   family.elin.days_off = `"2027-07-12..2027-07-16"`
-  expect shown(family.report(), 6)[2..] == [
+  expect shown(family.report(), :stretching)[2..] == [
     "2027-07|Elin|income|7|7-9, 19-22",
     "Lowest month: 2027-07, at 59600.00",
     "Months under 62000.00: 2027-07",
@@ -638,8 +626,8 @@ test "stretching takes the best paid leave first, and keeps to the days together
     stretch: `{"monthly_income": 63250}`,
   }.report()
 
-  expect shown(report, 0)[8] == "Taken together: 3 of 3"
-  expect shown(report, 6)[2..] == [
+  expect shown(report, :balance)[8] == "Taken together: 3 of 3"
+  expect shown(report, :stretching)[2..] == [
     "2027-06|Elin|income|13|7-9, 14-18, 21-25",
     "2027-06|Elin|flat|1 1/4|12-13 (1/2), 19 (1/4)",
     "Lowest month: 2027-06, at 63250.00",
@@ -654,8 +642,8 @@ test "days that would expire are drawn, even where fewer remain than were to be 
     deadlines: `{"age_months": 1, "keep_days": 6}`,
   }.report()
 
-  expect shown(report, 0)[4] == "income|either|20|14|0|6|0"
-  expect shown(report, 6)[2..] == [
+  expect shown(report, :balance)[4] == "income|either|20|14|0|6|0"
+  expect shown(report, :stretching)[2..] == [
     "2027-06|Elin|income|10|7-11, 14-18",
     "2027-07|Elin|income|4|1-2, 5-6",
     "Lowest month: 2027-07, at 47200.00",
@@ -663,7 +651,7 @@ test "days that would expire are drawn, even where fewer remain than were to be 
 }
 
 test "nothing is added to a month that has just enough" {
-  expect shown(unpaid_summer(`{"monthly_income": 44000}`).report(), 6) == [
+  expect shown(unpaid_summer(`{"monthly_income": 44000}`).report(), :stretching) == [
     "Days added by stretching: none",
     "Lowest month: 2027-07, at 44000.00",
     "Months under 44000.00: none",
@@ -672,7 +660,7 @@ test "nothing is added to a month that has just enough" {
 
 test "rounding takes whole days, which join their runs and count in the totals" {
   report = unpaid_summer(`{"monthly_income": 54250, "round_up": true}`).report()
-  expect shown(report, 0)[4] == "income|either|20|6|0|14|0"
+  expect shown(report, :balance)[4] == "income|either|20|6|0|14|0"
   expect report.ends_with("""
     2027-06           3   2400.00  8000.00            0     0.00  44000.00  54400.00
     2027-07          13  10400.00     0.00            0     0.00  44000.00  54400.00
@@ -693,12 +681,16 @@ test "a round_up that's false is like none" {
 }
 
 test "rounding adds nothing where stretching ends on whole days" {
-  expect shown(unpaid_summer(`{"monthly_income": 53600, "round_up": true}`).report(), 6)[2..] == [
-    "2027-06|Elin|income|2|7-8",
-    "2027-07|Elin|income|12|1-2, 5-9, 12-16",
-    "Lowest month: 2027-06, at 53600.00",
-    "Months under 53600.00: none",
-  ]
+  expect shown(
+    unpaid_summer(`{"monthly_income": 53600, "round_up": true}`).report(),
+    :stretching,
+  )[2..]
+    == [
+      "2027-06|Elin|income|2|7-8",
+      "2027-07|Elin|income|12|1-2, 5-9, 12-16",
+      "Lowest month: 2027-06, at 53600.00",
+      "Months under 53600.00: none",
+    ]
 }
 
 test "a date is rounded up to no more than its unpaid leave" {
@@ -707,7 +699,7 @@ test "a date is rounded up to no more than its unpaid leave" {
     + `"weeks": [{"mon-fri": {"paid": 0.25, "unpaid": 0.75}}]}`
   stretch = `{"monthly_income": 76100, "round_up": true}`
   report = June { preschool: "2027-07-10", elin: Worker { leave }, stretch }.report()
-  expect shown(report, 6)[2..] == [
+  expect shown(report, :stretching)[2..] == [
     "2027-06|Elin|income|8|7-11 (1/2), 14-18 (1/2), 21-25 (1/2), 28 (1/2)",
     "2027-07|Elin|income|1 1/2|1-2 (3/4)",
     "Lowest month: 2027-06, at 76400.00",
@@ -723,7 +715,7 @@ test "both parents' dates are rounded up, and none before from" {
     jonas: Worker { leave },
   }
 
-  expect shown(family.report(), 6)[2..] == [
+  expect shown(family.report(), :stretching)[2..] == [
     "2027-07|Elin|income|4|7-9, 12",
     "2027-08|Jonas|income|1|2",
     "Lowest month: 2027-08, at 46800.00",
@@ -736,8 +728,8 @@ test "a date is rounded up at its own level" {
     + `"sat-sun": {"unpaid": 1, "level": "flat"}}]}`
   stretch = `{"monthly_income": 70275, "round_up": true}`
   report = June { more_levels: flat_level, elin: Worker { leave }, stretch }.report()
-  expect shown(report, 0)[7] == "flat|either|10|2|0|8|0"
-  expect shown(report, 6)[2..] == [
+  expect shown(report, :balance)[7] == "flat|either|10|2|0|8|0"
+  expect shown(report, :stretching)[2..] == [
     "2027-06|Elin|flat|2|12-13",
     "Lowest month: 2027-06, at 70400.00",
     "Months under 70275.00: none",
@@ -759,8 +751,8 @@ test "rounding goes by date, and leaves a date whose whole rest can't be spared"
     else => family.jonas.leave = paid_weekdays("2027-09-01", "2027-09-16")
   }
 
-  expect shown(family.report(), 1) == ["Planned days that won't be paid: none"]
-  expect shown(family.report(), 6)[2..] == [
+  expect shown(family.report(), :refusals) == ["Planned days that won't be paid: none"]
+  expect shown(family.report(), :stretching)[2..] == [
     "2027-06|Elin|income|3|7-9",
     "2027-07|Elin|income|12 1/8|1-2, 5-9, 12-16, 19 (1/8)",
     "2027-08|Elin|income|12 1/8|2-6, 9-13, 16-17, 18 (1/8)",
@@ -779,8 +771,8 @@ test "rounding doesn't push out the other parent's leave on the same date" {
     jonas: Worker { leave },
   }.report()
 
-  expect shown(report, 1) == ["Planned days that won't be paid: none"]
-  expect shown(report, 6)[3].ends_with("|1-2, 5-9, 12-16, {last}")
+  expect shown(report, :refusals) == ["Planned days that won't be paid: none"]
+  expect shown(report, :stretching)[3].ends_with("|1-2, 5-9, 12-16, {last}")
 }
 
 // Each day that Elin draws in June lets the deadline keep a flat one, and Jonas needs 2 1/2.
@@ -799,8 +791,9 @@ test "rounding doesn't take back leave that stretching got paid after all" {
     stretch: `{"monthly_income": 54025, "round_up": true}`,
   }.report()
 
-  expect shown(report, 1) == ["Planned days that won't be paid: none"]
-  expect shown(report, 6)[2..4] == ["2027-06|Elin|income|3|7-9", "2027-08|Elin|flat|1/8|9 (1/8)"]
+  expect shown(report, :refusals) == ["Planned days that won't be paid: none"]
+  expect shown(report, :stretching)[2..4]
+    == ["2027-06|Elin|income|3|7-9", "2027-08|Elin|flat|1/8|9 (1/8)"]
 }
 
 fn not_rounded(dates: Str) -> Text {
@@ -812,24 +805,32 @@ const example_stretch: Str = embed "../examples/stretch.json"
 test "the dates that rounding leaves are counted" {
   plan = example_stretch.replace(`{"income": 30}`, `{"income": 205}, "round_up": true`)
   expect report_from(example_scheme, plan).contains("\n{not_rounded("10 dates")}\nLowest month: ")
-  expect shown(unpaid_summer(`{"keep": {"income": 25}, "round_up": true}`).report(), 6)[2..] == [
-    "2027-06|Elin|income|2 1/2|7-8, 9 (1/2)",
-    "2027-07|Elin|income|12 1/2|1-2, 5-9, 12-16, 19 (1/2)",
-    not_rounded("2 dates"),
-    "Lowest month: 2027-06, at 54000.00",
-  ]
+  expect shown(
+    unpaid_summer(`{"keep": {"income": 25}, "round_up": true}`).report(),
+    :stretching,
+  )[2..]
+    == [
+      "2027-06|Elin|income|2 1/2|7-8, 9 (1/2)",
+      "2027-07|Elin|income|12 1/2|1-2, 5-9, 12-16, 19 (1/2)",
+      not_rounded("2 dates"),
+      "Lowest month: 2027-06, at 54000.00",
+    ]
 }
 
 test "a single date that rounding leaves is counted, and one that it fills isn't" {
   stretch = `{"monthly_income": 53700, "keep": {"income": 24}, "round_up": true}`
   leave = `{"from": "2027-08-01", "to": "2027-08-01", "weeks": [{"sun": {"paid": 0.5}}]}`
-  expect shown(June { ..unpaid_summer(stretch), jonas: Worker { leave } }.report(), 6)[2..] == [
-    "2027-06|Elin|income|3|7-9",
-    "2027-07|Elin|income|12 1/8|1-2, 5-9, 12-16, 19 (1/8)",
-    not_rounded("1 date"),
-    "Lowest month: 2027-07, at 53700.00",
-    "Months under 53700.00: none",
-  ]
+  expect shown(
+    June { ..unpaid_summer(stretch), jonas: Worker { leave } }.report(),
+    :stretching,
+  )[2..]
+    == [
+      "2027-06|Elin|income|3|7-9",
+      "2027-07|Elin|income|12 1/8|1-2, 5-9, 12-16, 19 (1/8)",
+      not_rounded("1 date"),
+      "Lowest month: 2027-07, at 53700.00",
+      "Months under 53700.00: none",
+    ]
 }
 
 expect [1, 11, 12, 13, 24].map(months => age_text(months))
