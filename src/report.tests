@@ -6,6 +6,7 @@ import ./leave/samples { example_plan, example_scheme }
 import ./leave/scheme { Together }
 import ./leave/stretch_model { StretchModel }
 import ./leave/writing { WrittenFamily }
+import ./report/fixtures { Family, Worker, paid_weekdays, period, unpaid_summer, unpaid_weekdays }
 import ./report/reading { report_from, section_count, shown }
 
 fn titled(title: Str, header: Str, rows: [Text]) -> List<Text> {
@@ -253,54 +254,10 @@ test "a July of vacation in the middle of leave draws no days, and has its whole
   expect july == ["2028-07|0|0.00|41000.00|0|0.00|34500.00|75500.00"]
 }
 
-// By default three weeks of June 2027, when a day of leave pays 800 kronor and costs 2,000 in
-// salary.
-data June {
-  days: Str = `"reserved_days_each": 10, "shared_days": 20`,
-  more_levels: Str = "",
-  together: Int = 5,
-  together_months: Int = 15,
-  deadlines: Str = "",
-  employers: Str = `{}`,
-  preschool: Str = "2027-06-28",
-  holidays: Str = "",
-  elin: Worker,
-  jonas: Worker = Worker {},
-  stretch: Str = "",
-}
-
-data Worker { employer: Str = "Klang", days_off: Str = "", leave: Text = "" }
-
-fn paid_weekdays(from: Str, to: Str, more_weeks: Str = "") -> Text {
-  """
-    \{"from": "{from}", "to": "{to}", "weeks": [\{"mon-fri": \{"paid": 1}}{more_weeks}]}
-    """
-}
-
-fn Worker.written(self, name: Str) -> Text {
-  """
-    \{"name": "{name}", "employer": "{@employer}", "monthly_salary": 44000,
-      "work": [\{"mon-fri": 1}], "days_off": [{@days_off}], "leave": [{@leave}]}
-    """
-}
-
-fn June.report(self) -> Text {
-  scheme = """
-    \{"levels": [\{"name": "income", {@days}, "pay": \{"daily_minimum": 800}}{@more_levels}],
-      "together": \{"days": {@together}, "before_age_months": {@together_months}}, "deadlines": [{@deadlines}],
-      "notice": \{"usual": \{"months": 2}, "employers": {@employers}}}
-    """
-  stretch = if @stretch == "" { "" } else { "\"stretch\": {@stretch}," }
-  plan = """
-    \{"born": "2027-06-07", "preschool": "{@preschool}", "holidays": [{@holidays}], {stretch}
-      "parents": [{@elin.written("Elin")}, {@jonas.written("Jonas")}]}
-    """
-  report_from(scheme, plan)
-}
-
 test "a week of vacation has no leave, even at its weekend, and doesn't split the notice" {
-  leave = paid_weekdays("2027-06-07", "2027-06-27", `, {"mon-sun": {"paid": 0.5, "unpaid": 0.5}}`)
-  report = June { elin: Worker { days_off: `"2027-06-14..2027-06-20"`, leave } }.report()
+  half_paid = `{"mon-sun": {"paid": 0.5, "unpaid": 0.5}}`
+  leave = [period("2027-06-07", "2027-06-27", [paid_weekdays, half_paid])]
+  report = Family { elin: Worker { days_off: `"2027-06-14..2027-06-20"`, leave } }.report()
   expect shown(report, :balance)[0] == "Days at the end of 2027-06-27"
   expect shown(report, :gaps) == ["Gaps in care before preschool on 2027-06-28: none"]
   expect shown(report, :notices)[2..] == ["2027-04-07|Elin|Klang|2 months|2027-06-07|2027-06-25"]
@@ -310,15 +267,15 @@ test "a week of vacation has no leave, even at its weekend, and doesn't split th
 test "no notice begins or ends on vacation, and a period that's all vacation has none" {
   elin = Worker {
     days_off: `"2027-06-07..2027-06-09", "2027-06-25"`,
-    leave: paid_weekdays("2027-06-07", "2027-06-27"),
+    leave: [period("2027-06-07", "2027-06-27", [paid_weekdays])],
   }
 
   jonas = Worker {
     days_off: `"2027-06-14..2027-06-18"`,
-    leave: paid_weekdays("2027-06-14", "2027-06-18"),
+    leave: [period("2027-06-14", "2027-06-18", [paid_weekdays])],
   }
 
-  report = June { elin, jonas }.report()
+  report = Family { elin, jonas }.report()
   expect shown(report, :balance)[5] == "Taken together: 0 of 5"
   expect shown(report, :notices)[2..] == ["2027-04-10|Elin|Klang|2 months|2027-06-10|2027-06-24"]
   expect shown(report, :income)[2..] == ["2027-06|11|8800.00|22000.00|0|0.00|44000.00|74800.00"]
@@ -327,10 +284,10 @@ test "no notice begins or ends on vacation, and a period that's all vacation has
 test "leave on a holiday is drawn and costs salary, unless the date is vacation too" {
   elin = Worker {
     days_off: `"2027-06-24..2027-06-25"`,
-    leave: paid_weekdays("2027-06-07", "2027-06-27"),
+    leave: [period("2027-06-07", "2027-06-27", [paid_weekdays])],
   }
 
-  report = June { holidays: `"2027-06-07", "2027-06-25"`, elin }.report()
+  report = Family { holidays: `"2027-06-07", "2027-06-25"`, elin }.report()
   expect shown(report, :notices)[2..] == ["2027-04-07|Elin|Klang|2 months|2027-06-07|2027-06-23"]
   expect shown(report, :income)[2..] == ["2027-06|13|10400.00|18000.00|0|0.00|44000.00|72400.00"]
 }
@@ -338,12 +295,15 @@ test "leave on a holiday is drawn and costs salary, unless the date is vacation 
 test "vacation is neither refused nor taken together" {
   elin = Worker {
     days_off: `"2027-06-07..2027-06-09", "2027-06-24..2027-06-25"`,
-    leave: paid_weekdays("2027-06-07", "2027-06-27"),
+    leave: [period("2027-06-07", "2027-06-27", [paid_weekdays])],
   }
 
-  jonas = Worker { employer: "Verket", leave: paid_weekdays("2027-06-07", "2027-06-13") }
-  days = `"reserved_days_each": 8, "shared_days": 0`
-  report = June { days, together: 3, elin, jonas }.report()
+  jonas = Worker {
+    employer: "Verket",
+    leave: [period("2027-06-07", "2027-06-13", [paid_weekdays])],
+  }
+
+  report = Family { reserved_days_each: 8, shared_days: 0, together: 3, elin, jonas }.report()
   expect shown(report, :balance)[5] == "Taken together: 2 of 3"
   expect shown(report, :refusals)[2..]
     == ["Elin|income|2027-06-22|2027-06-23|2|their own and the shared days are gone"]
@@ -365,8 +325,8 @@ fn refusals_with(elin: [Text], jonas: [Text]) -> List<Text> {
 const elin_is_first = "Elin is listed first in the plan, and so is paid first when both can't be."
 
 test "a parent who's refused for being listed second is told so" {
-  july = paid_weekdays("2029-07-02", "2029-07-27")
-  expect refusals_with([july.replace(`"paid"`, `"level": "flat", "paid"`)], [july]) == [
+  flat = period("2029-07-02", "2029-07-27", [`{"mon-fri": {"level": "flat", "paid": 1}}`])
+  expect refusals_with([flat], [period("2029-07-02", "2029-07-27", [paid_weekdays])]) == [
     "Jonas|income|2029-07-02|2029-07-27|20|the child is too old for days together",
     elin_is_first,
   ]
@@ -396,32 +356,30 @@ test "the first parent's name has its control characters made harmless under the
 }
 
 test "a row of unpaid days doesn't span paid ones" {
-  both = ["2028-12-27", "2029-07-02"].map(date => paid_weekdays(date, date))
-  expect refusals_with(both, both + [paid_weekdays("2029-03-05", "2029-03-30")]) == [
+  both = ["2028-12-27", "2029-07-02"].map(date => period(date, date, [paid_weekdays]))
+  expect refusals_with(both, both + [period("2029-03-05", "2029-03-30", [paid_weekdays])]) == [
     "Jonas|income|2028-12-27|2028-12-27|1|the child is too old for days together",
     "Jonas|income|2029-07-02|2029-07-02|1|the child is too old for days together",
     elin_is_first,
   ]
 }
 
-fn one_day(date: Str, leave: Str = `"paid": 1`) -> Text {
-  paid_weekdays("2027-{date}", "2027-{date}").replace(`"paid": 1`, leave)
-}
-
 test "a row goes on past another level's leave and a day that's paid in part" {
-  both = ["06-07", "06-21", "06-28", "07-07"].map(date => one_day(date))
+  dates = ["2027-06-07", "2027-06-21", "2027-06-28", "2027-07-07"]
+  both = dates.map(date => period(date, date, [paid_weekdays]))
+  elin = both + [period("2027-06-23", "2027-06-23", [`{"mon-fri": {"paid": 0.5}}`])]
   jonas = both + [
-    paid_weekdays("2027-06-14", "2027-06-18"),
-    one_day("06-22", `"paid": 1, "level": "flat"`),
-    one_day("06-23"),
+    period("2027-06-14", "2027-06-18", [paid_weekdays]),
+    period("2027-06-22", "2027-06-22", [`{"mon-fri": {"paid": 1, "level": "flat"}}`]),
+    period("2027-06-23", "2027-06-23", [paid_weekdays]),
   ]
 
-  report = June {
-    more_levels: flat_level,
+  report = Family {
+    has_flat_level: true,
     together: 0,
     together_months: 1,
-    elin: Worker { leave: (both + [one_day("06-23", `"paid": 0.5`)]).join(",") },
-    jonas: Worker { leave: jonas.join(",") },
+    elin: Worker { leave: elin },
+    jonas: Worker { leave: jonas },
   }.report()
 
   expect report.contains("""
@@ -436,11 +394,13 @@ test "a row goes on past another level's leave and a day that's paid in part" {
 }
 
 test "a row goes on past weekends, vacation and unpaid leave" {
-  (days_off, second_week, count) =
-    each(("", "", 12), (`"2027-06-14..2027-06-18"`, "", 7), ("", `, {"mon-fri": {"unpaid": 1}}`, 7))
+  var weeks: List<Str> = [paid_weekdays]
+  (days_off, has_unpaid_week, count) =
+    each(("", false, 12), (`"2027-06-14..2027-06-18"`, false, 7), ("", true, 7))
+  if has_unpaid_week { weeks.push(unpaid_weekdays) }
 
-  jonas = Worker { days_off, leave: paid_weekdays("2027-06-07", "2027-06-27", second_week) }
-  family = June { days: `"reserved_days_each": 3, "shared_days": 0`, elin: Worker {}, jonas }
+  jonas = Worker { days_off, leave: [period("2027-06-07", "2027-06-27", weeks)] }
+  family = Family { reserved_days_each: 3, shared_days: 0, jonas }
   expect shown(family.report(), :refusals)[2..]
     == ["Jonas|income|2027-06-10|2027-06-25|{count}|their own and the shared days are gone"]
 }
@@ -501,10 +461,16 @@ test "however an employer is mistyped, its parent gets either the right date or 
 }
 
 test "a warning gives every listed employer in order, even one that has the usual period" {
-  report = June {
+  report = Family {
     employers: `{"Region Skåne": {"months": 3}, "Klang Hörsel AB": {"months": 2}}`,
-    elin: Worker { employer: "klang hörsel ab", leave: paid_weekdays("2027-06-07", "2027-06-20") },
-    jonas: Worker { employer: "Region Skane", leave: paid_weekdays("2027-06-21", "2027-06-27") },
+    elin: Worker {
+      employer: "klang hörsel ab",
+      leave: [period("2027-06-07", "2027-06-20", [paid_weekdays])],
+    },
+    jonas: Worker {
+      employer: "Region Skane",
+      leave: [period("2027-06-21", "2027-06-27", [paid_weekdays])],
+    },
   }.report()
 
   expect shown(report, :notices)[2..] == [
@@ -516,11 +482,14 @@ test "a warning gives every listed employer in order, even one that has the usua
 }
 
 test "each parent is warned once, in the plan's order" {
-  twice = [paid_weekdays("2027-06-07", "2027-06-13"), paid_weekdays("2027-06-21", "2027-06-27")]
-  report = June {
+  twice = [
+    period("2027-06-07", "2027-06-13", [paid_weekdays]),
+    period("2027-06-21", "2027-06-27", [paid_weekdays]),
+  ]
+  report = Family {
     employers: `{"Region Skåne": {"months": 3}}`,
-    elin: Worker { leave: paid_weekdays("2027-06-14", "2027-06-20") },
-    jonas: Worker { employer: "", leave: twice.join(", ") },
+    elin: Worker { leave: [period("2027-06-14", "2027-06-20", [paid_weekdays])] },
+    jonas: Worker { employer: "", leave: twice },
   }.report()
 
   expect shown(report, :notices)[2..] == [
@@ -533,14 +502,14 @@ test "each parent is warned once, in the plan's order" {
 }
 
 test "a parent who has no notice gets no warning" {
-  elin = Worker { leave: paid_weekdays("2027-06-07", "2027-06-27") }
+  elin = Worker { leave: [period("2027-06-07", "2027-06-27", [paid_weekdays])] }
   jonas = Worker {
     employer: "Verket",
     days_off: `"2027-06-07..2027-06-11"`,
-    leave: paid_weekdays("2027-06-07", "2027-06-13"),
+    leave: [period("2027-06-07", "2027-06-13", [paid_weekdays])],
   }
 
-  report = June { employers: `{"Klang": {"weeks": 6}}`, elin, jonas }.report()
+  report = Family { employers: `{"Klang": {"weeks": 6}}`, elin, jonas }.report()
   expect shown(report, :notices)[2..] == ["2027-04-26|Elin|Klang|6 weeks|2027-06-07|2027-06-25"]
   expect shown(report, :income)[2..] == ["2027-06|15|12000.00|14000.00|0|0.00|44000.00|70000.00"]
 }
@@ -550,12 +519,6 @@ test "every name in a warning has its control characters made harmless" {
   plan = example_plan.replace("Elin", `C\u001bD`).replace("Klang Hörsel AB", `E\u202eF`)
   expect shown(report_from(scheme, plan), :notices)[7].replace("\u{fffd}", "?")
     == `C?D gets the usual notice: the scheme lists "A?B", but not "E?F".`
-}
-
-// Elin is home unpaid for the rest of June and all of July.
-fn unpaid_summer(stretch: Str) -> June {
-  leave = `{"from": "2027-06-07", "to": "2027-07-31", "weeks": [{"mon-fri": {"unpaid": 1}}]}`
-  June { preschool: "2027-08-01", elin: Worker { leave }, stretch }
 }
 
 test "stretching stops at the first eighth that makes a month's income enough" {
@@ -577,7 +540,7 @@ test "stretching stops at the first eighth that makes a month's income enough" {
 }
 
 test "with no income to stop at, stretching evens the months out until the days are gone" {
-  family = June { ..unpaid_summer(`{}`), days: `"reserved_days_each": 10, "shared_days": 5` }
+  family = Family { ..unpaid_summer(`{}`), shared_days: 5 }
   expect shown(family.report(), :stretching)[2..] == [
     "2027-06|Elin|income|2 1/2|7-8, 9 (1/2)",
     "2027-07|Elin|income|12 1/2|1-2, 5-9, 12-16, 19 (1/2)",
@@ -586,10 +549,10 @@ test "with no income to stop at, stretching evens the months out until the days 
 }
 
 test "stretching leaves the shared days that the other parent's later leave needs" {
-  family = June {
+  family = Family {
     ..unpaid_summer(`{"monthly_income": 60000}`),
     preschool: "2027-09-01",
-    jonas: Worker { leave: paid_weekdays("2027-08-01", "2027-08-31") },
+    jonas: Worker { leave: [period("2027-08-01", "2027-08-31", [paid_weekdays])] },
   }
 
   expect shown(family.report(), :refusals) == ["Planned days that won't be paid: none"]
@@ -612,17 +575,14 @@ test "stretching begins at from, passes over vacation, and saves the days to kee
   ]
 }
 
-const flat_level: Text = `, {"name": "flat", "reserved_days_each": 0, "shared_days": 10, `
-  + `"pay": {"daily_minimum": 200}}`
-
 test "stretching takes the best paid leave first, and keeps to the days together" {
-  leave = `{"from": "2027-06-07", "to": "2027-06-27", "weeks": [{"mon-fri": {"unpaid": 1}, `
-    + `"sat-sun": {"paid": 0.5, "unpaid": 0.5, "level": "flat"}}]}`
-  report = June {
-    more_levels: flat_level,
+  week = `{"mon-fri": {"unpaid": 1}, "sat-sun": {"paid": 0.5, "unpaid": 0.5, "level": "flat"}}`
+  leave = [period("2027-06-07", "2027-06-27", [week])]
+  report = Family {
+    has_flat_level: true,
     together: 3,
     elin: Worker { leave },
-    jonas: Worker { leave: paid_weekdays("2027-06-07", "2027-06-13") },
+    jonas: Worker { leave: [period("2027-06-07", "2027-06-13", [paid_weekdays])] },
     stretch: `{"monthly_income": 63250}`,
   }.report()
 
@@ -636,9 +596,10 @@ test "stretching takes the best paid leave first, and keeps to the days together
 }
 
 test "days that would expire are drawn, even where fewer remain than were to be kept" {
-  report = June {
+  report = Family {
     ..unpaid_summer(`{"keep": {"income": 8}}`),
-    days: `"reserved_days_each": 0, "shared_days": 20`,
+    reserved_days_each: 0,
+    shared_days: 20,
     deadlines: `{"age_months": 1, "keep_days": 6}`,
   }.report()
 
@@ -694,11 +655,12 @@ test "rounding adds nothing where stretching ends on whole days" {
 }
 
 test "a date is rounded up to no more than its unpaid leave" {
-  leave = `{"from": "2027-06-07", "to": "2027-06-30", "weeks": [{"mon-fri": {"unpaid": 0.5}}]}, `
-    + `{"from": "2027-07-01", "to": "2027-07-09", `
-    + `"weeks": [{"mon-fri": {"paid": 0.25, "unpaid": 0.75}}]}`
+  leave = [
+    period("2027-06-07", "2027-06-30", [`{"mon-fri": {"unpaid": 0.5}}`]),
+    period("2027-07-01", "2027-07-09", [`{"mon-fri": {"paid": 0.25, "unpaid": 0.75}}`]),
+  ]
   stretch = `{"monthly_income": 76100, "round_up": true}`
-  report = June { preschool: "2027-07-10", elin: Worker { leave }, stretch }.report()
+  report = Family { preschool: "2027-07-10", elin: Worker { leave }, stretch }.report()
   expect shown(report, :stretching)[2..] == [
     "2027-06|Elin|income|8|7-11 (1/2), 14-18 (1/2), 21-25 (1/2), 28 (1/2)",
     "2027-07|Elin|income|1 1/2|1-2 (3/4)",
@@ -708,8 +670,8 @@ test "a date is rounded up to no more than its unpaid leave" {
 }
 
 test "both parents' dates are rounded up, and none before from" {
-  leave = `{"from": "2027-08-01", "to": "2027-08-30", "weeks": [{"mon-fri": {"unpaid": 1}}]}`
-  family = June {
+  leave = [period("2027-08-01", "2027-08-30", [unpaid_weekdays])]
+  family = Family {
     ..unpaid_summer(`{"monthly_income": 46500, "round_up": true, "from": "2027-07-07"}`),
     preschool: "2027-08-31",
     jonas: Worker { leave },
@@ -724,10 +686,10 @@ test "both parents' dates are rounded up, and none before from" {
 }
 
 test "a date is rounded up at its own level" {
-  leave = `{"from": "2027-06-07", "to": "2027-06-27", "weeks": [{"mon-fri": {"paid": 1}, `
-    + `"sat-sun": {"unpaid": 1, "level": "flat"}}]}`
+  week = `{"mon-fri": {"paid": 1}, "sat-sun": {"unpaid": 1, "level": "flat"}}`
+  leave = [period("2027-06-07", "2027-06-27", [week])]
   stretch = `{"monthly_income": 70275, "round_up": true}`
-  report = June { more_levels: flat_level, elin: Worker { leave }, stretch }.report()
+  report = Family { has_flat_level: true, elin: Worker { leave }, stretch }.report()
   expect shown(report, :balance)[7] == "flat|either|10|2|0|8|0"
   expect shown(report, :stretching)[2..] == [
     "2027-06|Elin|flat|2|12-13",
@@ -739,16 +701,16 @@ test "a date is rounded up at its own level" {
 // Stretching ends each of three months on a single eighth, and draws 26 3/8 days. Elin can have 28,
 // since that's all there is, or the others are kept, or Jonas needs them.
 test "rounding goes by date, and leaves a date whose whole rest can't be spared" {
-  leave = `{"from": "2027-06-07", "to": "2027-08-31", "weeks": [{"mon-fri": {"unpaid": 1}}]}`
-  var family = June {
+  leave = [period("2027-06-07", "2027-08-31", [unpaid_weekdays])]
+  var family = Family {
     elin: Worker { leave },
     stretch: `{"monthly_income": 53700, "round_up": true}`,
   }
 
   match each("gone", "kept", "needed") {
-    "gone" => family.days = `"reserved_days_each": 10, "shared_days": 18`
+    "gone" => family.shared_days = 18
     "kept" => family.stretch = `{"monthly_income": 53700, "round_up": true, "keep": {"income": 12}}`
-    else => family.jonas.leave = paid_weekdays("2027-09-01", "2027-09-16")
+    else => family.jonas.leave = [period("2027-09-01", "2027-09-16", [paid_weekdays])]
   }
 
   expect shown(family.report(), :refusals) == ["Planned days that won't be paid: none"]
@@ -763,9 +725,9 @@ test "rounding goes by date, and leaves a date whose whole rest can't be spared"
 }
 
 test "rounding doesn't push out the other parent's leave on the same date" {
-  leave = `{"from": "2027-07-19", "to": "2027-07-19", "weeks": [{"mon": {"paid": "1/8"}}]}`
+  leave = [period("2027-07-19", "2027-07-19", [`{"mon": {"paid": "1/8"}}`])]
   (together, last) = each((0, "19 (3/8)"), (1, "19"))
-  report = June {
+  report = Family {
     ..unpaid_summer(`{"monthly_income": 53700, "round_up": true}`),
     together,
     jonas: Worker { leave },
@@ -777,14 +739,15 @@ test "rounding doesn't push out the other parent's leave on the same date" {
 
 // Each day that Elin draws in June lets the deadline keep a flat one, and Jonas needs 2 1/2.
 test "rounding doesn't take back leave that stretching got paid after all" {
-  elin = `{"from": "2027-06-07", "to": "2027-06-30", "weeks": [{"mon-fri": {"unpaid": 1}}]}, `
-    + `{"from": "2027-08-09", "to": "2027-08-31", `
-    + `"weeks": [{"mon-fri": {"unpaid": 1, "level": "flat"}}]}`
-  jonas = `{"from": "2027-09-06", "to": "2027-09-10", `
-    + `"weeks": [{"mon-fri": {"paid": 0.5, "level": "flat"}}]}`
-  report = June {
-    days: `"reserved_days_each": 0, "shared_days": 10`,
-    more_levels: flat_level,
+  elin = [
+    period("2027-06-07", "2027-06-30", [unpaid_weekdays]),
+    period("2027-08-09", "2027-08-31", [`{"mon-fri": {"unpaid": 1, "level": "flat"}}`]),
+  ]
+  jonas = [period("2027-09-06", "2027-09-10", [`{"mon-fri": {"paid": 0.5, "level": "flat"}}`])]
+  report = Family {
+    reserved_days_each: 0,
+    shared_days: 10,
+    has_flat_level: true,
     deadlines: `{"age_months": 1, "keep_days": 10}`,
     elin: Worker { leave: elin },
     jonas: Worker { leave: jonas },
@@ -819,9 +782,9 @@ test "the dates that rounding leaves are counted" {
 
 test "a single date that rounding leaves is counted, and one that it fills isn't" {
   stretch = `{"monthly_income": 53700, "keep": {"income": 24}, "round_up": true}`
-  leave = `{"from": "2027-08-01", "to": "2027-08-01", "weeks": [{"sun": {"paid": 0.5}}]}`
+  leave = [period("2027-08-01", "2027-08-01", [`{"sun": {"paid": 0.5}}`])]
   expect shown(
-    June { ..unpaid_summer(stretch), jonas: Worker { leave } }.report(),
+    Family { ..unpaid_summer(stretch), jonas: Worker { leave } }.report(),
     :stretching,
   )[2..]
     == [
