@@ -6,223 +6,34 @@ import ./leave/samples { example_plan, example_scheme }
 import ./leave/scheme { Together }
 import ./leave/stretch_model { StretchModel }
 import ./leave/writing { WrittenFamily }
+import ./report/expected { elin_is_first, not_rounded }
 import ./report/fixtures { Family, Worker, paid_weekdays, period, unpaid_summer, unpaid_weekdays }
 import ./report/reading { report_from, section_count, shown }
 
-fn titled(title: Str, header: Str, rows: [Text]) -> List<Text> {
-  if rows.is_empty() { return ["{title}: none"] }
-  var lines: List<Text> = [title, header]
-  lines.extend(rows)
-  lines
-}
-
-fn in_days(eighths: Int) -> Text {
-  part = ["", "1/8", "1/4", "3/8", "1/2", "5/8", "3/4", "7/8"][eighths % 8]
-  if 0 < eighths < 8 { part } else { "{eighths / 8} {part}".trim() }
-}
-
-fn counted(count: Int, noun: Str) -> Text { "{count} {noun}{if count == 1 { "" } else { "s" }}" }
-
-fn expected_balance(scheme: Scheme, plan: Plan, expected: Model) -> List<Text> {
-  var rows = List<Text>()
-  for at, level in scheme.levels {
-    for owner in [some(0), some(1), none] {
-      name = if owner is some(who) { plan.parents[who].name } else { "either" }
-      entitlement = if owner is none { level.shared_days } else { level.reserved_days_each }
-      counts = [model.Fate.used_by(0), :used_by(1), :remaining, :expired].map(
-        fate => in_days(expected.count(at, owner, fate))
-      )
-      rows.push("{level.name}|{name}|{entitlement}|{counts.join("|")}")
-    }
-  }
-
-  rows.push("Taken together: {in_days(expected.together)} of {scheme.together.days}")
-  titled(
-    "Days at the end of {later(plan.born, expected.paid.size - 1)}",
-    "level|for|entitlement|Elin drew|Jonas drew|remaining|expired",
-    rows,
-  )
-}
-
-// A date with leave that's planned as paid. If it's paid in full, `why` is empty.
-data Planned { date: Date, refused: Int, whose: Text, why: Text }
-
-fn expected_refusals(scheme: Scheme, plan: Plan, expected: Model) -> List<Text> {
-  var planned = List<Planned>()
-  for at, reasons in expected.reasons {
-    date = later(plan.born, at)
-    for who, parent in plan.parents {
-      why = match reasons[who] {
-        none => ""
-        some(:no_days_left) => "their own and the shared days are gone"
-        some(:no_days_together_left) => "the days together are used up"
-        some(:too_old_for_together) => "the child is too old for days together"
-      }
-
-      leave = model.leave_of(parent, date)
-      if leave.paid == 0 { continue }
-      whose = "{parent.name}|{scheme.levels[leave.level].name}"
-      planned.push(Planned { date, refused: leave.paid - expected.paid[at][who], whose, why })
-    }
-  }
-
-  var rows = List<Text>()
-  for day in planned.filter(each => each.why != "") {
-    own = planned.filter(other => other.whose == day.whose)
-    run = own.chunks_by(other => other.why).first_where(each => each[0] == day) else continue
-    total = in_days(run.sum(other => other.refused))
-    rows.push("{day.whose}|{day.date}|{run[run.size - 1].date}|{total}|{day.why}")
-  }
-
-  if planned.any(day => day.why.contains("together")) { rows.push(elin_is_first) }
-  titled("Planned days that won't be paid", "parent|level|first|last|days|why", rows)
-}
-
-fn expected_gaps(plan: Plan, expected: Model) -> List<Text> {
-  var rows = List<Text>()
-  for monday in later(plan.born, -6).through(plan.preschool).filter(date => date.weekday() == 1) {
-    var total = 0, uncovered = List<Text>()
-    for offset, name in ["mon", "tue", "wed", "thu", "fri", "sat", "sun"] {
-      gap = expected.gaps.first_where(each => each.date == later(monday, offset)) else continue
-      total += gap.amount
-      uncovered.push(if gap.amount == 8 { name } else { "{name} {in_days(gap.amount)}" })
-    }
-
-    if total > 0 {
-      rows.push("{monday}|{in_days(total)}|{uncovered.join(", ")}")
-    }
-  }
-
-  titled("Gaps in care before preschool on {plan.preschool}", "week of|days|uncovered", rows)
-}
-
-fn expected_expiries(scheme: Scheme, expected: Model) -> List<Text> {
-  var rows = List<Text>()
-  for expiry in expected.expiries {
-    when = "{expiry.cutoff.date}|{counted(expiry.cutoff.age_months, "month")}"
-    for at, loss in expiry.losses {
-      lost = [loss.reserved[0], loss.reserved[1], loss.shared].map(each => in_days(each)).join("|")
-      if lost != "0|0|0" { rows.push("{when}|{scheme.levels[at].name}|{lost}") }
-    }
-  }
-
-  titled(
-    "Days that expire unless more are drawn",
-    "draw before|age|level|for Elin|for Jonas|for either",
-    rows,
-  )
-}
-
-fn expected_notices(scheme: Scheme, plan: Plan) -> List<Text> {
-  notices = model.notices(scheme.notice, plan)
-  var rows = notices.map(notice => {
-    parent = plan.parents[notice.who]
-    ahead = match notice.ahead {
-      :months(count) => counted(count, "month")
-      :weeks(count) => counted(count, "week")
-      :days(count) => counted(count, "day")
-    }
-
-    "{notice.due}|{parent.name}|{parent.employer}|{ahead}|{notice.from}|{notice.to}"
-  })
-
-  listed = scheme.notice.employers.keys()
-  for who, parent in plan.parents {
-    own = notices.first_where(notice => notice.who == who) else continue
-    if listed.is_empty() or own.is_employer_listed { continue }
-    var line = "{parent.name} gets the usual notice: the scheme lists "
-    for name in listed { line.add("\"{name}\", ") }
-    rows.push("{line}but not \"{parent.employer}\".")
-  }
-
-  titled("Employers to notify", "by|parent|employer|notice|away from|to", rows)
-}
-
-fn expected_income(scheme: Scheme, plan: Plan, expected: Model) -> List<Text> {
-  rows = expected.months(scheme, plan).map(month => {
-    [elin, jonas] = month.parents
-    cells = month.parents.map(own => "{in_days(own.drawn)}|{own.benefit}|{own.salary}")
-    "{month.month}|{cells.join("|")}|{elin.benefit + elin.salary + jonas.benefit + jonas.salary}"
-  })
-
-  titled(
-    "Monthly income, in kronor before tax",
-    "month|Elin: days|benefit|salary|Jonas: days|benefit|salary|total",
-    rows,
-  )
-}
-
 test "a random family's report says what the model does" (seed: u64) {
   WrittenFamily { scheme, plan, scheme_json, plan_json } = WrittenFamily(seed)
-  (report, expected) = (report_from(scheme_json, plan_json), Model(scheme, plan))
+  (report, modeled) = (report_from(scheme_json, plan_json), Model(scheme, plan))
   expect section_count(report) == 6
-  expect shown(report, :balance) == expected_balance(scheme, plan, expected)
-  expect shown(report, :refusals) == expected_refusals(scheme, plan, expected)
-  expect shown(report, :gaps) == expected_gaps(plan, expected)
-  expect shown(report, :expiries) == expected_expiries(scheme, expected)
-  expect shown(report, :notices) == expected_notices(scheme, plan)
-  expect shown(report, :income) == expected_income(scheme, plan, expected)
-}
-
-// `amounts` has what was added on each day of a month, and 0 before and after those.
-fn expected_runs(amounts: [Int; 33]) -> Text {
-  var text = ""
-  for day in 1..=31 {
-    if amounts[day] == 0 { continue }
-    (begins, ends) = (amounts[day - 1] != amounts[day], amounts[day + 1] != amounts[day])
-    if begins { text.add(", {day}") } else if ends { text.add("-{day}") }
-    if ends and amounts[day] < 8 { text.add(" ({in_days(amounts[day])})") }
-  }
-
-  text.trim_prefix(", ")
-}
-
-fn expected_stretching(scheme: Scheme, plan: Plan, expected: StretchModel) -> List<Text> {
-  var rows = List<Text>()
-  for Month { month, .. } in expected.months {
-    for who, parent in plan.parents {
-      for at, level in scheme.levels {
-        var amounts = [0; 33]
-        for added in expected.added {
-          if added.date.year_month() == month and added.who == who and added.level == at {
-            amounts[added.date.day] = added.amount
-          }
-        }
-
-        whose = "{month}|{parent.name}|{level.name}"
-        if amounts.sum() > 0 {
-          rows.push("{whose}|{in_days(amounts.sum())}|{expected_runs(amounts)}")
-        }
-      }
-    }
-  }
-
-  var lines = titled("Days added by stretching", "month|parent|level|days|dates", rows)
-  if expected.unrounded > 0 { lines.push(not_rounded(counted(expected.unrounded, "date"))) }
-  from = plan.stretch?.from else plan.born
-  months = expected.months.filter(each => each.month.last_day() >= from)
-  lowest = months.filter(each => months.all(other => each.total() <= other.total()))[0]
-  lines.push("Lowest month: {lowest.month}, at {lowest.total()}")
-  if plan.stretch?.monthly_income is some(enough) {
-    under = months.filter(each => each.total() < enough).map(each => "{each.month}").join(", ")
-    lines.push("Months under {enough}: {if under == "" { "none" } else { under }}")
-  }
-
-  lines
+  expect shown(report, :balance) == expected.balance(scheme, plan, modeled)
+  expect shown(report, :refusals) == expected.refusals(scheme, plan, modeled)
+  expect shown(report, :gaps) == expected.gaps(plan, modeled)
+  expect shown(report, :expiries) == expected.expiries(scheme, modeled)
+  expect shown(report, :notices) == expected.notices(scheme, plan)
+  expect shown(report, :income) == expected.income(scheme, plan, modeled)
 }
 
 test "a stretched report has the model's days, and the gaps and notices that it had" (seed: u64) {
   (scheme, plan) = random_stretching_family(seed)
   (report, stretched) = (render(scheme, plan, Overview(scheme, plan)), StretchModel(scheme, plan))
-  expected = Model(scheme, stretched.plan)
+  modeled = Model(scheme, stretched.plan)
   expect section_count(report) == 7
-  expect shown(report, :balance) == expected_balance(scheme, plan, expected)
-  expect shown(report, :refusals) == expected_refusals(scheme, stretched.plan, expected)
-  expect shown(report, :gaps) == expected_gaps(plan, Model(scheme, plan))
-  expect shown(report, :expiries) == expected_expiries(scheme, expected)
-  expect shown(report, :notices) == expected_notices(scheme, plan)
-  expect shown(report, :income) == expected_income(scheme, stretched.plan, expected)
-  expect shown(report, :stretching) == expected_stretching(scheme, plan, stretched)
+  expect shown(report, :balance) == expected.balance(scheme, plan, modeled)
+  expect shown(report, :refusals) == expected.refusals(scheme, stretched.plan, modeled)
+  expect shown(report, :gaps) == expected.gaps(plan, Model(scheme, plan))
+  expect shown(report, :expiries) == expected.expiries(scheme, modeled)
+  expect shown(report, :notices) == expected.notices(scheme, plan)
+  expect shown(report, :income) == expected.income(scheme, stretched.plan, modeled)
+  expect shown(report, :stretching) == expected.stretching(scheme, plan, stretched)
 }
 
 // By the example's report, Elin draws 173 income days and 12 flat ones, and Jonas draws 142 1/2.
@@ -321,8 +132,6 @@ fn refusals_with(elin: [Text], jonas: [Text]) -> List<Text> {
   plan = "{start}{list}{elin.join(",")},{between}{list}{jonas.join(",")},{end}"
   shown(report_from(example_scheme, plan), :refusals)[2..]
 }
-
-const elin_is_first = "Elin is listed first in the plan, and so is paid first when both can't be."
 
 test "a parent who's refused for being listed second is told so" {
   flat = period("2029-07-02", "2029-07-27", [`{"mon-fri": {"level": "flat", "paid": 1}}`])
@@ -757,10 +566,6 @@ test "rounding doesn't take back leave that stretching got paid after all" {
   expect shown(report, :refusals) == ["Planned days that won't be paid: none"]
   expect shown(report, :stretching)[2..4]
     == ["2027-06|Elin|income|3|7-9", "2027-08|Elin|flat|1/8|9 (1/8)"]
-}
-
-fn not_rounded(dates: Str) -> Text {
-  "Not rounded up: {dates}, whose rest wouldn't be paid or would cost paid leave or kept days."
 }
 
 const example_stretch: Str = embed "../examples/stretch.json"
