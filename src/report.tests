@@ -6,8 +6,8 @@ import ./leave/samples { example_plan, example_scheme }
 import ./leave/scheme { Together }
 import ./leave/stretch_model { StretchModel }
 import ./leave/writing { WrittenFamily }
-import ./report/expected { elin_is_first, not_rounded }
-import ./report/fixtures { Family, Worker, paid_weekdays, period, unpaid_summer, unpaid_weekdays }
+import ./report/expected { elin_is_first }
+import ./report/fixtures { Family, Worker, paid_weekdays, period, unpaid_weekdays }
 import ./report/reading { report_from, section_count, shown }
 
 test "a random family's report says what the model does" (seed: u64) {
@@ -328,277 +328,6 @@ test "every name in a warning has its control characters made harmless" {
   plan = example_plan.replace("Elin", `C\u001bD`).replace("Klang Hörsel AB", `E\u202eF`)
   expect shown(report_from(scheme, plan), :notices)[7].replace("\u{fffd}", "?")
     == `C?D gets the usual notice: the scheme lists "A?B", but not "E?F".`
-}
-
-test "stretching stops at the first eighth that makes a month's income enough" {
-  report = unpaid_summer(`{"monthly_income": 54250}`).report()
-  expect shown(report, :balance)[4] == "income|either|20|5 3/4|0|14 1/4|0"
-  expect shown(report, :notices)[2..] == ["2027-04-07|Elin|Klang|2 months|2027-06-07|2027-07-30"]
-  expect report.ends_with("""
-    2027-06       2 7/8   2300.00  8000.00            0     0.00  44000.00  54300.00
-    2027-07      12 7/8  10300.00     0.00            0     0.00  44000.00  54300.00
-
-    Days added by stretching
-    month    parent  level     days  dates
-    2027-06  Elin    income   2 7/8  7-8, 9 (7/8)
-    2027-07  Elin    income  12 7/8  1-2, 5-9, 12-16, 19 (7/8)
-    Lowest month: 2027-06, at 54300.00
-    Months under 54250.00: none
-
-    """)
-}
-
-test "with no income to stop at, stretching evens the months out until the days are gone" {
-  family = Family { ..unpaid_summer(`{}`), shared_days: 5 }
-  expect shown(family.report(), :stretching)[2..] == [
-    "2027-06|Elin|income|2 1/2|7-8, 9 (1/2)",
-    "2027-07|Elin|income|12 1/2|1-2, 5-9, 12-16, 19 (1/2)",
-    "Lowest month: 2027-06, at 54000.00",
-  ]
-}
-
-test "stretching leaves the shared days that the other parent's later leave needs" {
-  family = Family {
-    ..unpaid_summer(`{"monthly_income": 60000}`),
-    preschool: "2027-09-01",
-    jonas: Worker { leave: [period("2027-08-01", "2027-08-31", [paid_weekdays])] },
-  }
-
-  expect shown(family.report(), :refusals) == ["Planned days that won't be paid: none"]
-  expect shown(family.report(), :stretching)[2..] == [
-    "2027-06|Elin|income|4|7-10",
-    "2027-07|Elin|income|14|1-2, 5-9, 12-16, 19-20",
-    "Lowest month: 2027-06, at 55200.00",
-    "Months under 60000.00: 2027-06, 2027-07",
-  ]
-}
-
-test "stretching begins at from, passes over vacation, and saves the days to keep" {
-  var family =
-    unpaid_summer(`{"from": "2027-07-07", "keep": {"income": 33}, "monthly_income": 62000}`)
-  family.elin.days_off = `"2027-07-12..2027-07-16"`
-  expect shown(family.report(), :stretching)[2..] == [
-    "2027-07|Elin|income|7|7-9, 19-22",
-    "Lowest month: 2027-07, at 59600.00",
-    "Months under 62000.00: 2027-07",
-  ]
-}
-
-test "stretching takes the best paid leave first, and keeps to the days together" {
-  week = `{"mon-fri": {"unpaid": 1}, "sat-sun": {"paid": 0.5, "unpaid": 0.5, "level": "flat"}}`
-  leave = [period("2027-06-07", "2027-06-27", [week])]
-  report = Family {
-    has_flat_level: true,
-    together: 3,
-    elin: Worker { leave },
-    jonas: Worker { leave: [period("2027-06-07", "2027-06-13", [paid_weekdays])] },
-    stretch: `{"monthly_income": 63250}`,
-  }.report()
-
-  expect shown(report, :balance)[8] == "Taken together: 3 of 3"
-  expect shown(report, :stretching)[2..] == [
-    "2027-06|Elin|income|13|7-9, 14-18, 21-25",
-    "2027-06|Elin|flat|1 1/4|12-13 (1/2), 19 (1/4)",
-    "Lowest month: 2027-06, at 63250.00",
-    "Months under 63250.00: none",
-  ]
-}
-
-test "days that would expire are drawn, even where fewer remain than were to be kept" {
-  report = Family {
-    ..unpaid_summer(`{"keep": {"income": 8}}`),
-    reserved_days_each: 0,
-    shared_days: 20,
-    deadlines: `{"age_months": 1, "keep_days": 6}`,
-  }.report()
-
-  expect shown(report, :balance)[4] == "income|either|20|14|0|6|0"
-  expect shown(report, :stretching)[2..] == [
-    "2027-06|Elin|income|10|7-11, 14-18",
-    "2027-07|Elin|income|4|1-2, 5-6",
-    "Lowest month: 2027-07, at 47200.00",
-  ]
-}
-
-test "nothing is added to a month that has just enough" {
-  expect shown(unpaid_summer(`{"monthly_income": 44000}`).report(), :stretching) == [
-    "Days added by stretching: none",
-    "Lowest month: 2027-07, at 44000.00",
-    "Months under 44000.00: none",
-  ]
-}
-
-test "rounding takes whole days, which join their runs and count in the totals" {
-  report = unpaid_summer(`{"monthly_income": 54250, "round_up": true}`).report()
-  expect shown(report, :balance)[4] == "income|either|20|6|0|14|0"
-  expect report.ends_with("""
-    2027-06           3   2400.00  8000.00            0     0.00  44000.00  54400.00
-    2027-07          13  10400.00     0.00            0     0.00  44000.00  54400.00
-
-    Days added by stretching
-    month    parent  level   days  dates
-    2027-06  Elin    income     3  7-9
-    2027-07  Elin    income    13  1-2, 5-9, 12-16, 19
-    Lowest month: 2027-06, at 54400.00
-    Months under 54250.00: none
-
-    """)
-}
-
-test "a round_up that's false is like none" {
-  expect unpaid_summer(`{"monthly_income": 54250, "round_up": false}`).report()
-    == unpaid_summer(`{"monthly_income": 54250}`).report()
-}
-
-test "rounding adds nothing where stretching ends on whole days" {
-  expect shown(
-    unpaid_summer(`{"monthly_income": 53600, "round_up": true}`).report(),
-    :stretching,
-  )[2..]
-    == [
-      "2027-06|Elin|income|2|7-8",
-      "2027-07|Elin|income|12|1-2, 5-9, 12-16",
-      "Lowest month: 2027-06, at 53600.00",
-      "Months under 53600.00: none",
-    ]
-}
-
-test "a date is rounded up to no more than its unpaid leave" {
-  leave = [
-    period("2027-06-07", "2027-06-30", [`{"mon-fri": {"unpaid": 0.5}}`]),
-    period("2027-07-01", "2027-07-09", [`{"mon-fri": {"paid": 0.25, "unpaid": 0.75}}`]),
-  ]
-  stretch = `{"monthly_income": 76100, "round_up": true}`
-  report = Family { preschool: "2027-07-10", elin: Worker { leave }, stretch }.report()
-  expect shown(report, :stretching)[2..] == [
-    "2027-06|Elin|income|8|7-11 (1/2), 14-18 (1/2), 21-25 (1/2), 28 (1/2)",
-    "2027-07|Elin|income|1 1/2|1-2 (3/4)",
-    "Lowest month: 2027-06, at 76400.00",
-    "Months under 76100.00: none",
-  ]
-}
-
-test "both parents' dates are rounded up, and none before from" {
-  leave = [period("2027-08-01", "2027-08-30", [unpaid_weekdays])]
-  family = Family {
-    ..unpaid_summer(`{"monthly_income": 46500, "round_up": true, "from": "2027-07-07"}`),
-    preschool: "2027-08-31",
-    jonas: Worker { leave },
-  }
-
-  expect shown(family.report(), :stretching)[2..] == [
-    "2027-07|Elin|income|4|7-9, 12",
-    "2027-08|Jonas|income|1|2",
-    "Lowest month: 2027-08, at 46800.00",
-    "Months under 46500.00: none",
-  ]
-}
-
-test "a date is rounded up at its own level" {
-  week = `{"mon-fri": {"paid": 1}, "sat-sun": {"unpaid": 1, "level": "flat"}}`
-  leave = [period("2027-06-07", "2027-06-27", [week])]
-  stretch = `{"monthly_income": 70275, "round_up": true}`
-  report = Family { has_flat_level: true, elin: Worker { leave }, stretch }.report()
-  expect shown(report, :balance)[7] == "flat|either|10|2|0|8|0"
-  expect shown(report, :stretching)[2..] == [
-    "2027-06|Elin|flat|2|12-13",
-    "Lowest month: 2027-06, at 70400.00",
-    "Months under 70275.00: none",
-  ]
-}
-
-// Stretching ends each of three months on a single eighth, and draws 26 3/8 days. Elin can have 28,
-// since that's all there is, or the others are kept, or Jonas needs them.
-test "rounding goes by date, and leaves a date whose whole rest can't be spared" {
-  leave = [period("2027-06-07", "2027-08-31", [unpaid_weekdays])]
-  var family = Family {
-    elin: Worker { leave },
-    stretch: `{"monthly_income": 53700, "round_up": true}`,
-  }
-
-  match each("gone", "kept", "needed") {
-    "gone" => family.shared_days = 18
-    "kept" => family.stretch = `{"monthly_income": 53700, "round_up": true, "keep": {"income": 12}}`
-    else => family.jonas.leave = [period("2027-09-01", "2027-09-16", [paid_weekdays])]
-  }
-
-  expect shown(family.report(), :refusals) == ["Planned days that won't be paid: none"]
-  expect shown(family.report(), :stretching)[2..] == [
-    "2027-06|Elin|income|3|7-9",
-    "2027-07|Elin|income|12 1/8|1-2, 5-9, 12-16, 19 (1/8)",
-    "2027-08|Elin|income|12 1/8|2-6, 9-13, 16-17, 18 (1/8)",
-    not_rounded("2 dates"),
-    "Lowest month: 2027-07, at 53700.00",
-    "Months under 53700.00: none",
-  ]
-}
-
-test "rounding doesn't push out the other parent's leave on the same date" {
-  leave = [period("2027-07-19", "2027-07-19", [`{"mon": {"paid": "1/8"}}`])]
-  (together, last) = each((0, "19 (3/8)"), (1, "19"))
-  report = Family {
-    ..unpaid_summer(`{"monthly_income": 53700, "round_up": true}`),
-    together,
-    jonas: Worker { leave },
-  }.report()
-
-  expect shown(report, :refusals) == ["Planned days that won't be paid: none"]
-  expect shown(report, :stretching)[3].ends_with("|1-2, 5-9, 12-16, {last}")
-}
-
-// Each day that Elin draws in June lets the deadline keep a flat one, and Jonas needs 2 1/2.
-test "rounding doesn't take back leave that stretching got paid after all" {
-  elin = [
-    period("2027-06-07", "2027-06-30", [unpaid_weekdays]),
-    period("2027-08-09", "2027-08-31", [`{"mon-fri": {"unpaid": 1, "level": "flat"}}`]),
-  ]
-  jonas = [period("2027-09-06", "2027-09-10", [`{"mon-fri": {"paid": 0.5, "level": "flat"}}`])]
-  report = Family {
-    reserved_days_each: 0,
-    shared_days: 10,
-    has_flat_level: true,
-    deadlines: `{"age_months": 1, "keep_days": 10}`,
-    elin: Worker { leave: elin },
-    jonas: Worker { leave: jonas },
-    stretch: `{"monthly_income": 54025, "round_up": true}`,
-  }.report()
-
-  expect shown(report, :refusals) == ["Planned days that won't be paid: none"]
-  expect shown(report, :stretching)[2..4]
-    == ["2027-06|Elin|income|3|7-9", "2027-08|Elin|flat|1/8|9 (1/8)"]
-}
-
-const example_stretch: Str = embed "../examples/stretch.json"
-
-test "the dates that rounding leaves are counted" {
-  plan = example_stretch.replace(`{"income": 30}`, `{"income": 205}, "round_up": true`)
-  expect report_from(example_scheme, plan).contains("\n{not_rounded("10 dates")}\nLowest month: ")
-  expect shown(
-    unpaid_summer(`{"keep": {"income": 25}, "round_up": true}`).report(),
-    :stretching,
-  )[2..]
-    == [
-      "2027-06|Elin|income|2 1/2|7-8, 9 (1/2)",
-      "2027-07|Elin|income|12 1/2|1-2, 5-9, 12-16, 19 (1/2)",
-      not_rounded("2 dates"),
-      "Lowest month: 2027-06, at 54000.00",
-    ]
-}
-
-test "a single date that rounding leaves is counted, and one that it fills isn't" {
-  stretch = `{"monthly_income": 53700, "keep": {"income": 24}, "round_up": true}`
-  leave = [period("2027-08-01", "2027-08-01", [`{"sun": {"paid": 0.5}}`])]
-  expect shown(
-    Family { ..unpaid_summer(stretch), jonas: Worker { leave } }.report(),
-    :stretching,
-  )[2..]
-    == [
-      "2027-06|Elin|income|3|7-9",
-      "2027-07|Elin|income|12 1/8|1-2, 5-9, 12-16, 19 (1/8)",
-      not_rounded("1 date"),
-      "Lowest month: 2027-07, at 53700.00",
-      "Months under 53700.00: none",
-    ]
 }
 
 expect [1, 11, 12, 13, 24].map(months => age_text(months))

@@ -54,3 +54,4 @@ pub fn family(take first: Periods, take second: Periods, preschool: Str = "2027-
 
 pub const example_scheme: Str = embed "../../examples/scheme.json"
 pub const example_plan: Str = embed "../../examples/plan.json"
+pub const example_stretch: Str = embed "../../examples/stretch.json"
