@@ -27,16 +27,13 @@ test "a round_up that's false is like none" {
 }
 
 test "rounding adds nothing where stretching ends on whole days" {
-  expect shown(
-    unpaid_summer(`{"monthly_income": 53600, "round_up": true}`).report(),
-    :stretching,
-  )[2..]
-    == [
-      "2027-06|Elin|income|2|7-8",
-      "2027-07|Elin|income|12|1-2, 5-9, 12-16",
-      "Lowest month: 2027-06, at 53600.00",
-      "Months under 53600.00: none",
-    ]
+  report = unpaid_summer(`{"monthly_income": 53600, "round_up": true}`).report()
+  expect shown(report, :stretching)[2..] == [
+    "2027-06|Elin|income|2|7-8",
+    "2027-07|Elin|income|12|1-2, 5-9, 12-16",
+    "Lowest month: 2027-06, at 53600.00",
+    "Months under 53600.00: none",
+  ]
 }
 
 test "a date is rounded up to no more than its unpaid leave" {
@@ -147,30 +144,24 @@ test "rounding doesn't take back leave that stretching got paid after all" {
 test "the dates that rounding leaves are counted" {
   plan = example_stretch.replace(`{"income": 30}`, `{"income": 205}, "round_up": true`)
   expect report_from(example_scheme, plan).contains("\n{not_rounded("10 dates")}\nLowest month: ")
-  expect shown(
-    unpaid_summer(`{"keep": {"income": 25}, "round_up": true}`).report(),
-    :stretching,
-  )[2..]
-    == [
-      "2027-06|Elin|income|2 1/2|7-8, 9 (1/2)",
-      "2027-07|Elin|income|12 1/2|1-2, 5-9, 12-16, 19 (1/2)",
-      not_rounded("2 dates"),
-      "Lowest month: 2027-06, at 54000.00",
-    ]
+  report = unpaid_summer(`{"keep": {"income": 25}, "round_up": true}`).report()
+  expect shown(report, :stretching)[2..] == [
+    "2027-06|Elin|income|2 1/2|7-8, 9 (1/2)",
+    "2027-07|Elin|income|12 1/2|1-2, 5-9, 12-16, 19 (1/2)",
+    not_rounded("2 dates"),
+    "Lowest month: 2027-06, at 54000.00",
+  ]
 }
 
 test "a single date that rounding leaves is counted, and one that it fills isn't" {
   stretch = `{"monthly_income": 53700, "keep": {"income": 24}, "round_up": true}`
   leave = [period("2027-08-01", "2027-08-01", [`{"sun": {"paid": 0.5}}`])]
-  expect shown(
-    Family { ..unpaid_summer(stretch), jonas: Worker { leave } }.report(),
-    :stretching,
-  )[2..]
-    == [
-      "2027-06|Elin|income|3|7-9",
-      "2027-07|Elin|income|12 1/8|1-2, 5-9, 12-16, 19 (1/8)",
-      not_rounded("1 date"),
-      "Lowest month: 2027-07, at 53700.00",
-      "Months under 53700.00: none",
-    ]
+  report = Family { ..unpaid_summer(stretch), jonas: Worker { leave } }.report()
+  expect shown(report, :stretching)[2..] == [
+    "2027-06|Elin|income|3|7-9",
+    "2027-07|Elin|income|12 1/8|1-2, 5-9, 12-16, 19 (1/8)",
+    not_rounded("1 date"),
+    "Lowest month: 2027-07, at 53700.00",
+    "Months under 53700.00: none",
+  ]
 }
