@@ -1,6 +1,7 @@
 // These tests run the real main on a simulated machine.
 import server/scenarios { CommandResult, run_command, start_command, write_file }
 import ./leave/samples { example_plan, example_scheme }
+import ./report/fixtures { Family, Worker, paid_weekdays, period }
 
 fn with_tool(scene: fn()) {
   scenarios.run(
@@ -64,6 +65,22 @@ test "each failure has its message and its exit code" with scenarios {
     write_file("late", example_plan.replace("202", "999"))
     expect run_command("scheme late")
       == refusal(1, "an age limit or a notice falls outside the years 0 to 9999")
+  })
+}
+
+test "periods that overlap are refused, and so is a stretch of 5,001 dates" with scenarios {
+  with_tool(() => {
+    leave = [
+      period("2027-06-07", "2027-06-14", [paid_weekdays]),
+      period("2027-06-14", "2027-06-20", [paid_weekdays]),
+    ]
+
+    write_file("overlapping", Family { elin: Worker { leave } }.plan_json())
+    expect run_command("scheme overlapping")
+      == refusal(1, "plan: Elin: leave from 2027-06-14: it overlaps the leave from 2027-06-07")
+    write_file("long", Family { preschool: "2041-02-14", stretch: `{}` }.plan_json())
+    expect run_command("scheme long")
+      == refusal(1, "plan: stretch: the plan has 5,001 dates, and at most 5,000 can be stretched")
   })
 }
 

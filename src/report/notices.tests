@@ -15,6 +15,25 @@ test "a notice is shown in its own unit" {
   ]
 }
 
+test "a notice is counted back to the end of February, or in days" {
+  report = Family {
+    employers: `{"Örat AB": {"days": 10}}`,
+    born: "2027-04-30",
+    preschool: "2027-05-04",
+    elin: Worker { leave: [period("2027-04-30", "2027-04-30", [paid_weekdays])] },
+    jonas: Worker {
+      employer: "ÖRAT A.B.",
+      leave: [period("2027-05-03", "2027-05-03", [paid_weekdays])],
+    },
+  }.report()
+
+  expect shown(report, :notices)[2..] == [
+    "2027-02-28|Elin|Klang|2 months|2027-04-30|2027-04-30",
+    "2027-04-23|Jonas|ÖRAT A.B.|10 days|2027-05-03|2027-05-03",
+    `Elin gets the usual notice: the scheme lists "Örat AB", but not "Klang".`,
+  ]
+}
+
 test "a misspelled or blank employer keeps the usual date, and is pointed out" {
   employer = each("Region Skane", "")
   notices =

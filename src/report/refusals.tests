@@ -36,6 +36,23 @@ test "a row of unpaid days doesn't span paid ones" {
   ]
 }
 
+test "half a day that's paid in full ends a row" {
+  both = ["2027-06-07", "2027-06-09"].map(date => period(date, date, [paid_weekdays]))
+  half_day = period("2027-06-08", "2027-06-08", [`{"mon-sun": {"paid": 0.5}}`])
+  report = Family {
+    together: 0,
+    preschool: "2027-06-08",
+    elin: Worker { leave: both },
+    jonas: Worker { leave: both + [half_day] },
+  }.report()
+
+  expect shown(report, :refusals)[2..] == [
+    "Jonas|income|2027-06-07|2027-06-07|1|the days together are used up",
+    "Jonas|income|2027-06-09|2027-06-09|1|the days together are used up",
+    elin_is_first,
+  ]
+}
+
 test "a row goes on past another level's leave and a day that's paid in part" {
   dates = ["2027-06-07", "2027-06-21", "2027-06-28", "2027-07-07"]
   both = dates.map(date => period(date, date, [paid_weekdays]))
