@@ -1,6 +1,5 @@
 // Writes an overview as plain text.
 import time { Date }
-import unicode { Align }
 import ./leave/account { Pot }
 import ./leave/care { Gap }
 import ./leave/income { Month }
@@ -13,8 +12,7 @@ import ./leave/stretch { Addition, Stretched }
 import ./leave/timeline { Day, Expiry, Reason, Timeline }
 import ./leave/units { Eighths, Who, days_text, full_day }
 import ./refusals { RefusedDays, refused_days }
-
-type Row = List<Text>
+import ./report/layout { Row, section }
 
 pub fn render(scheme: Scheme, plan: Plan, overview: Overview) -> Text {
   var sections: List<Text> = [
@@ -47,7 +45,7 @@ fn balance_section(scheme: Scheme, plan: Plan, timeline: Timeline) -> Text {
     rows.push(pot_row(level, "either", account.shared, account.shared_used_by))
   }
 
-  balance = section(
+  section(
     "Days at the end of {plan.last_day()}",
     [
       "level",
@@ -60,9 +58,10 @@ fn balance_section(scheme: Scheme, plan: Plan, timeline: Timeline) -> Text {
     ],
     [:left, :left, :right, :right, :right, :right, :right],
     rows,
+    footnotes: [
+      "Taken together: {days_text(ledger.together)} of {days_text(ledger.together_limit)}",
+    ],
   )
-
-  "{balance}Taken together: {days_text(ledger.together)} of {days_text(ledger.together_limit)}\n"
 }
 
 fn pot_row(level: Str, owner: Str, pot: Pot, used_by: [Eighths; 2]) -> Row {
@@ -79,17 +78,19 @@ fn pot_row(level: Str, owner: Str, pot: Pot, used_by: [Eighths; 2]) -> Row {
 
 fn refusals_section(scheme: Scheme, plan: Plan, days: [Day]) -> Text {
   refused = refused_days(days)
-  text = section(
+  var footnotes = List<Text>()
+  if refused.any(each => is_limit_on_together(each.reason)) {
+    first = plan.parents[0].name
+    footnotes.push("{first} is listed first in the plan, and so is paid first when both can't be.")
+  }
+
+  section(
     "Planned days that won't be paid",
     ["parent", "level", "first", "last", "days", "why"],
     [:left, :left, :left, :left, :right],
     refused.map(each => refusals_row(scheme, plan, each)),
+    footnotes,
   )
-
-  if not refused.any(each => is_limit_on_together(each.reason)) { return text }
-  first = plan.parents[0].name
-  order = "{first} is listed first in the plan, and so is paid first when both can't be."
-  text + harmless_line(order)
 }
 
 fn refusals_row(scheme: Scheme, plan: Plan, refused: RefusedDays) -> Row {
@@ -166,27 +167,30 @@ fn age_text(months: Int) -> Text {
 }
 
 fn notices_section(rules: NoticeRules, plan: Plan, notices: [Notice]) -> Text {
-  var text = section(
+  section(
     "Employers to notify",
     ["by", "parent", "employer", "notice", "away from", "to"],
     [],
     notices.map(notice => notice_row(plan, notice)),
+    footnotes: unlisted_warnings(rules, plan, notices),
   )
+}
 
-  if rules.employers.is_empty() { return text }
+fn unlisted_warnings(rules: NoticeRules, plan: Plan, notices: [Notice]) -> List<Text> {
+  if rules.employers.is_empty() { return [] }
+  var warnings = List<Text>()
   for who, parent in plan.parents {
     if notices.any(notice => notice.who == who and not notice.is_employer_listed) {
-      text.add(unlisted_warning(rules, parent))
+      warnings.push(unlisted_warning(rules, parent))
     }
   }
 
-  text
+  warnings
 }
 
 fn unlisted_warning(rules: NoticeRules, parent: Parent) -> Text {
   listed = rules.employers.map((name, _) => "\"{name}\"").join(", ")
-  why = "the scheme lists {listed}, but not \"{parent.employer}\""
-  harmless_line("{parent.name} gets the usual notice: {why}.")
+  "{parent.name} gets the usual notice: the scheme lists {listed}, but not \"{parent.employer}\"."
 }
 
 fn notice_row(plan: Plan, notice: Notice) -> Row {
@@ -300,13 +304,3 @@ fn lean_months(asked: Stretch, months: [Month]) -> Text {
   under = months.filter(month => month.total() < enough).map(month => "{month.month}")
   "{line}Months under {enough}: {if under.is_empty() { "none" } else { under.join(", ") }}\n"
 }
-
-// Names from the files only ever go in cells, where control characters are made harmless.
-fn section(title: Str, take header: Row, alignments: [Align], take rows: List<Row>) -> Text {
-  if rows.is_empty() { return "{title}: none\n" }
-  rows.insert(0, header)
-  "{title}\n{unicode.format_table(rows, alignments)}"
-}
-
-// The line is a table of one cell, so that its names are made harmless as they are in the others.
-fn harmless_line(line: Str) -> Text { unicode.format_table([[line]], []) }
