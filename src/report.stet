@@ -6,13 +6,13 @@ import ./leave/income { Month }
 import ./leave/notation { Weekday }
 import ./leave/notice { Notice }
 import ./leave/overview { Overview }
-import ./leave/plan { Parent, Plan, Stretch }
+import ./leave/plan { Parent, Plan }
 import ./leave/scheme { NoticePeriod, NoticeRules, Scheme }
-import ./leave/stretch { Addition, Stretched }
 import ./leave/timeline { Day, Expiry, Reason, Timeline }
-import ./leave/units { Eighths, Who, days_text, full_day }
+import ./leave/units { Eighths, days_text, full_day }
 import ./refusals { RefusedDays, refused_days }
 import ./report/layout { Row, section }
+import ./report/stretching { stretching_section }
 
 pub fn render(scheme: Scheme, plan: Plan, overview: Overview) -> Text {
   var sections: List<Text> = [
@@ -25,10 +25,7 @@ pub fn render(scheme: Scheme, plan: Plan, overview: Overview) -> Text {
   ]
 
   if plan.stretch is some(asked) and overview.stretched is some(stretched) {
-    from = (asked.from else plan.born).year_month()
-    months = overview.months[plan.born.year_month().months_until(from)..]
-    additions = additions_section(scheme, plan, stretched.added)
-    sections.push(additions + unrounded_line(asked, stretched) + lean_months(asked, months))
+    sections.push(stretching_section(scheme, plan, asked, stretched, overview.months))
   }
 
   sections.join("\n")
@@ -240,67 +237,4 @@ fn income_row(month: Month) -> Row {
 
   row.push("{month.total()}")
   row
-}
-
-fn additions_section(scheme: Scheme, plan: Plan, added: [Addition]) -> Text {
-  in_order = added.sorted_by(row_key)
-  section(
-    "Days added by stretching",
-    ["month", "parent", "level", "days", "dates"],
-    [:left, :left, :left, :right],
-    in_order.chunks_by(row_key).map(group => additions_row(scheme, plan, group)),
-  )
-}
-
-fn row_key(addition: Addition) -> (Date, Who, Size) {
-  (addition.date.year_month().first_day(), addition.who, addition.level)
-}
-
-fn additions_row(scheme: Scheme, plan: Plan, added: [Addition]) -> Row {
-  [
-    "{added[0].date.year_month()}",
-    plan.parents[added[0].who].name,
-    scheme.levels[added[0].level].name,
-    days_text(added.sum(addition => Int(addition.amount))),
-    runs_in(added).map(run_text).join(", "),
-  ]
-}
-
-// Consecutive days of one month, which each have the same amount added.
-data Run { first: Int, last: Int, amount: Eighths }
-
-fn runs_in(added: [Addition]) -> List<Run> {
-  var runs = List<Run>()
-  for Addition { date, amount, .. } in added {
-    if runs.last() is some(run) and run.last + 1 == date.day and run.amount == amount {
-      runs[runs.size - 1].last = date.day
-    } else {
-      runs.push(Run { first: date.day, last: date.day, amount })
-    }
-  }
-
-  runs
-}
-
-fn run_text(run: Run) -> Text {
-  days = if run.first == run.last { "{run.first}" } else { "{run.first}-{run.last}" }
-  if run.amount == full_day { days } else { "{days} ({days_text(run.amount)})" }
-}
-
-fn unrounded_line(asked: Stretch, stretched: Stretched) -> Text {
-  count = stretched.partial_count()
-  if not asked.round_up or count == 0 { return "" }
-
-  // with_noun would write 1,200, and the report's counts of days have no commas.
-  dates = if count == 1 { "1 date" } else { "{count} dates" }
-  "Not rounded up: {dates}, whose rest wouldn't be paid or would cost paid leave or kept days.\n"
-}
-
-// `months` are those that stretching could add to.
-fn lean_months(asked: Stretch, months: [Month]) -> Text {
-  lowest = months.min_by(month => month.total()) else panic("stretching begins within the plan")
-  line = "Lowest month: {lowest.month}, at {lowest.total()}\n"
-  enough = asked.monthly_income else return line
-  under = months.filter(month => month.total() < enough).map(month => "{month.month}")
-  "{line}Months under {enough}: {if under.is_empty() { "none" } else { under.join(", ") }}\n"
 }

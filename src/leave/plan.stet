@@ -195,6 +195,9 @@ pub fn Plan.last_day(self) -> Date {
 pub fn Plan.has_date(self, date: Date) -> Bool { @born <= date <= @last_day() }
 pub fn Plan.date_count(self) -> Int { time.days_between(@born, @last_day()) + 1 }
 
+// The first date that stretching may add leave on.
+pub fn Plan.stretch_start(self) -> Date { @stretch?.from else @born }
+
 // Says whether a scheme with this many levels has every level that the plan names.
 pub fn Plan.fits_levels(self, count: Size) -> Bool {
   if @stretch is some(stretch) and stretch.keep.any((level, _) => level >= count) { return false }
