@@ -3,7 +3,7 @@
 import time { Date }
 import ./income { Payment, benefit_for, daily_rate, salary_in }
 import ./ledger { Ledger, Request }
-import ./plan { Parent, Plan }
+import ./plan { Parent }
 import ./scheme { Scheme }
 import ./timeline { cutoffs_for, date_at_age, request_for }
 import ./units { Eighths, Kronor, Portion, Who }
@@ -31,10 +31,11 @@ internal data Outcome { paid: List<[Portion; 2]>, ledger: Ledger }
 // One parent's date, as positions in the draft.
 internal data Place { month: Size, day: Size, who: Who }
 
-internal fn Draft.new(scheme: Scheme, plan: Plan) -> Draft {
-  months = draft_days(scheme, plan).chunks_by(day => day.date.year_month()).map(days => DraftMonth {
+internal fn Draft.new(scheme: Scheme, parents: [Parent; 2], born: Date, last_day: Date) -> Draft {
+  all_days = draft_days(scheme, parents, born, last_day)
+  months = all_days.chunks_by(day => day.date.year_month()).map(days => DraftMonth {
     days,
-    salaries: plan.parents.sum(parent => salary_in(days[0].date.year_month(), parent)),
+    salaries: parents.sum(parent => salary_in(days[0].date.year_month(), parent)),
   })
 
   var ledger = Ledger(scheme)
@@ -43,11 +44,11 @@ internal fn Draft.new(scheme: Scheme, plan: Plan) -> Draft {
   Draft { opening: Ledger(scheme), months, outcomes, totals }
 }
 
-fn draft_days(scheme: Scheme, plan: Plan) -> List<DraftDay> {
-  [first, second] = plan.parents
-  cutoffs = cutoffs_for(scheme, plan.born)
-  together_ends = date_at_age(plan.born, scheme.together.before_age_months)
-  plan.born.through(plan.last_day()).map(date => DraftDay {
+fn draft_days(scheme: Scheme, parents: [Parent; 2], born: Date, last_day: Date) -> List<DraftDay> {
+  [first, second] = parents
+  cutoffs = cutoffs_for(scheme, born)
+  together_ends = date_at_age(born, scheme.together.before_age_months)
+  born.through(last_day).map(date => DraftDay {
     date,
     deadlines: cutoffs.filter(cutoff => cutoff.date == date).map(cutoff => cutoff.keep),
     may_overlap: date < together_ends,

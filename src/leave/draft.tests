@@ -8,7 +8,8 @@ fn paid_in(laid_out: Timeline) -> List<[Portion; 2]> {
 
 test "whatever amounts are tried, a draft says what laying the plan out afresh does" (seed: u64) {
   (scheme, original) = random_family(seed)
-  var plan = copy original, draft = Draft(scheme, original), rng = random.new(seed)
+  var plan = copy original, rng = random.new(seed)
+  var draft = Draft(scheme, plan.parents, plan.born, plan.last_day())
   for _ in 0..60 {
     month = rng.below(draft.months.size)
     place = Place { month, day: rng.below(draft.months[month].days.size), who: rng.below(2) }

@@ -10,11 +10,14 @@ pub data Plan { born: Date, preschool: Date, parents: [Parent; 2], stretch: Stre
 
 // Asks for unpaid leave to be taken paid, in the months with the lowest income first.
 pub data Stretch {
-  monthly_income: Amount? = none,      // The family's total that is enough for a month.
-  keep: Map<Size, WholeDays> = Map(),  // Days to save, by position in the scheme's levels.
-  from: Date? = none,                  // Nothing is added before this, or else before the birth.
-  round_up: Bool = false,              // A date that gets a part of its unpaid leave gets it all.
+  monthly_income: Amount? = none,  // The family's total that is enough for a month.
+  keep: DaysToKeep = Map(),        // What to have left when the plan ends.
+  from: Date? = none,              // Nothing is added before this, or else before the birth.
+  round_up: Bool = false,          // A date that gets a part of its unpaid leave gets it all.
 }
+
+// Whole days, by position in the scheme's levels.
+pub type DaysToKeep = Map<Size, WholeDays>
 
 // The most dates that a plan with a `stretch` may have.
 pub const max_stretched_dates = 5_000

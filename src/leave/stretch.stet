@@ -5,10 +5,10 @@ part stretch/choosing, stretch/rounding, stretch/applying, stretch/checking, pro
 import time { Date }
 import ./draft { Draft, Place }
 import ./ledger { Ledger }
-import ./plan { Plan, Stretch, max_stretched_dates }
+import ./plan { DaysToKeep, Parent, Plan, Stretch, max_stretched_dates }
 import ./scheme { Scheme }
 import ./timeline { ParentDay, Timeline, ages_fit_calendar, lay_out }
-import ./units { Portion, Who, full_day }
+import ./units { Amount, Portion, Who, full_day }
 
 pub data Stretched {
   plan: Plan,             // With the added leave written as paid, and no `stretch` left to do.
@@ -88,7 +88,7 @@ pub fn Stretched.new(scheme: Scheme, plan: Plan) -> Stretched {
   // A date gets just what was chosen for it, unless rounding was asked for and something was
   // chosen. Then it may get all of its unpaid leave instead.
   claim if succeeds and plan.stretch is some(asked) {
-    unrounded = choose(scheme, Plan { ..plan, stretch: none }, Stretch { ..asked, round_up: false })
+    unrounded = choose(scheme, Situation(plan, asked))
     every who in 0..2 {
       every date: Date {
         (first, amount) = (unrounded[who].get(date) else 0, added_on(date, who, result.plan, plan))
@@ -100,14 +100,11 @@ pub fn Stretched.new(scheme: Scheme, plan: Plan) -> Stretched {
     }
   }
 
-  stretch = plan.stretch else return Stretched { plan, added: [] }
-
-  // The choice isn't told of `round_up`, so it's the same with it and without.
-  var chosen =
-    choose(scheme, Plan { ..plan, stretch: none }, Stretch { ..stretch, round_up: false })
-  if stretch.round_up { chosen = rounded_up(scheme, plan, stretch, chosen) }
+  asked = plan.stretch else return Stretched { plan, added: [] }
+  var chosen = choose(scheme, Situation(plan, asked))
+  if asked.round_up { chosen = rounded_up(scheme, plan, asked.keep, chosen) }
   stretched = with_paid(plan, chosen)
-  check_costs_nothing(scheme, plan, stretched, stretch)
+  check_costs_nothing(scheme, plan, stretched, asked.keep)
   proof pays_what_was_added(lay_out(scheme, plan), lay_out(scheme, stretched), plan, stretched)
   Stretched { plan: stretched, added: additions(plan, chosen) }
 }

@@ -62,8 +62,7 @@ test "the final check notices added leave that isn't paid, or that costs leave o
   expect refuses_no_more(before, after) == (days == 4)
 
   keep = each(0, 1)
-  expect keeps_enough(Stretch { keep: Map.of_pairs([(0, keep)]) }, before.ledger, after.ledger)
-    == (keep == 0)
+  expect keeps_enough(Map.of_pairs([(0, keep)]), before.ledger, after.ledger) == (keep == 0)
 }
 
 test "days drawn before a deadline can let it keep others, for leave that was refused" {

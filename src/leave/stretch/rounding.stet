@@ -6,7 +6,7 @@ part of stretch
 fn rounded_up(
   scheme: Scheme,
   plan: Plan,
-  stretch: Stretch,
+  keep: DaysToKeep,
   chosen: [Map<Date, Portion>; 2],
 ) -> [Map<Date, Portion>; 2] {
   claim succeeds == ages_fit_calendar(scheme, plan.born)
@@ -20,12 +20,13 @@ fn rounded_up(
     }
   }
 
-  var draft = Draft(scheme, with_paid(plan, chosen)), rounded = copy chosen
+  var draft = Draft(scheme, with_paid(plan, chosen).parents, plan.born, plan.last_day())
+  var rounded = copy chosen
   for Addition { date, who, amount, .. } in additions(plan, chosen) {
     unpaid = plan.parents[who].day(date).leave.unpaid
     if amount == unpaid { continue }
     is_added = draft.try_adding(draft.place_of(date, who), unpaid - amount, (before, after) => {
-      keeps_enough(stretch, before, after)
+      keeps_enough(keep, before, after)
     })
 
     if is_added { rounded[who][date] = unpaid }
