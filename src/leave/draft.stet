@@ -82,9 +82,13 @@ fn DraftMonth.total(self, outcome: Outcome) -> Kronor {
 }
 
 internal fn Draft.place_of(self, date: Date, who: Who) -> Place {
-  month = @months.find_last_where(each => each.days[0].date <= date)
-    else panic("the date is one of the plan's")
+  month = @months[0].days[0].date.year_month().months_until(date.year_month())
   Place { month, day: time.days_between(@months[month].days[0].date, date), who }
+}
+
+// The leave that's planned as paid there, including what has been added.
+internal fn Draft.requested(self, place: Place) -> Portion {
+  @months[place.month].days[place.day].requests[place.who].amount
 }
 
 // Adds this much paid leave if all of it would be paid, nobody would be paid less on any date, and

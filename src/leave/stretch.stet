@@ -38,6 +38,13 @@ pub spec fn is_stretch_of(stretched: Plan, original: Plan) -> Bool {
     }
 }
 
+// Only a part of its date's unpaid leave was chosen, and it has all of that leave.
+spec fn Addition.rounds_up(self, chosen: Addition, plan: Plan) -> Bool {
+  (@date, @who, @level) == (chosen.date, chosen.who, chosen.level)
+    and 0 < chosen.amount < @amount
+    and @amount == plan.parents[@who].day(@date).leave.unpaid
+}
+
 // A plan with no `stretch` stays as it is.
 pub fn Stretched.new(scheme: Scheme, plan: Plan) -> Stretched {
   require plan.fits_levels(scheme.levels.size)
@@ -57,7 +64,7 @@ pub fn Stretched.new(scheme: Scheme, plan: Plan) -> Stretched {
   }
 
   claim if succeeds {
-    every date in plan.born.through(plan.last_day()) {
+    every date: Date {
       every who in 0..2 {
         added_on(date, who, result.plan, plan) == 0
           or result.added.any(each => each.date == date and each.who == who)
@@ -88,25 +95,19 @@ pub fn Stretched.new(scheme: Scheme, plan: Plan) -> Stretched {
   // A date gets just what was chosen for it, unless rounding was asked for and something was
   // chosen. Then it may get all of its unpaid leave instead.
   claim if succeeds and plan.stretch is some(asked) {
-    unrounded = choose(scheme, Situation(plan, asked))
-    every who in 0..2 {
-      every date: Date {
-        (first, amount) = (unrounded[who].get(date) else 0, added_on(date, who, result.plan, plan))
-        amount == first
-          or (asked.round_up
-            and 0 < first < amount
-            and amount == plan.parents[who].day(date).leave.unpaid)
-      }
+    chosen = choose(scheme, Situation(plan, asked))
+    result.added.size == chosen.size and every at, each in result.added {
+      each == chosen[at] or (asked.round_up and each.rounds_up(chosen[at], plan))
     }
   }
 
   asked = plan.stretch else return Stretched { plan, added: [] }
-  var chosen = choose(scheme, Situation(plan, asked))
-  if asked.round_up { chosen = rounded_up(scheme, plan, asked.keep, chosen) }
-  stretched = with_paid(plan, chosen)
+  var added = choose(scheme, Situation(plan, asked))
+  if asked.round_up { added = rounded_up(scheme, plan, asked.keep, added) }
+  stretched = with_paid(plan, added)
   check_costs_nothing(scheme, plan, stretched, asked.keep)
   proof pays_what_was_added(lay_out(scheme, plan), lay_out(scheme, stretched), plan, stretched)
-  Stretched { plan: stretched, added: additions(plan, chosen) }
+  Stretched { plan: stretched, added }
 }
 
 // Counts the additions that left some of their date's leave unpaid. With `round_up`, those are the
@@ -126,6 +127,19 @@ pub proof fn rounding_keeps_to_chosen_dates(scheme: Scheme, plan: Plan, date: Da
       before = added_on(date, who, unrounded.plan, plain)
       after = added_on(date, who, rounded.plan, plan)
       after == before or 0 < before < after
+    }
+  }
+
+  if plan.stretch is some(asked) {
+    without = Stretch { ..asked, round_up: false }
+    plain = Plan { ..plan, stretch: without }
+    if Stretched(scheme, plan) returns rounded and Stretched(scheme, plain) returns unrounded {
+      ends_alike(plain, plan)
+      prove identical(Situation(plain, without), Situation(plan, asked))
+      prove unrounded.added == choose(scheme, Situation(plan, asked))
+      before = added_on(date, who, unrounded.plan, plain)
+      after = added_on(date, who, rounded.plan, plan)
+      grows_only_if_listed(unrounded.added, rounded.added, plan, date, who, before, after)
     }
   }
 }

@@ -1,4 +1,4 @@
-// Steps in the proofs of Stretched.new's claims.
+// Steps in the proofs of the claims in stretch.stet.
 part of stretch
 
 proof fn ends_alike(one: Plan, other: Plan) {
@@ -32,4 +32,27 @@ spec fn follows(laid_out: Timeline, plan: Plan) -> Bool {
         day.parents[who].accounts_for(plan.parents[who].day(day.date))
       }
     }
+}
+
+// The list has just this amount for the parent's date, or doesn't have the date if it's 0.
+spec fn lists(added: [Addition], date: Date, who: Who, amount: Int) -> Bool {
+  (amount == 0 or added.any(each => each.date == date and each.who == who))
+    and every each in added {
+      each.date != date or each.who != who or each.amount == amount
+    }
+}
+
+proof fn grows_only_if_listed(
+  chosen: [Addition],
+  rounded: [Addition],
+  plan: Plan,
+  date: Date,
+  who: Who,
+  before: Int,
+  after: Int,
+) {
+  require rounded.size == chosen.size
+  require every at, each in rounded { each == chosen[at] or each.rounds_up(chosen[at], plan) }
+  require lists(chosen, date, who, before) and lists(rounded, date, who, after)
+  claim after == before or 0 < before < after
 }

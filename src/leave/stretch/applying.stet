@@ -1,39 +1,45 @@
 // Writes the added leave into a plan.
 part of stretch
 
-fn with_paid(plan: Plan, chosen: [Map<Date, Portion>; 2]) -> Plan {
+// No parent's date is listed twice.
+spec fn are_distinct(added: [Addition]) -> Bool {
+  every later in 0..added.size {
+    every at in 0..later {
+      added[at].date != added[later].date or added[at].who != added[later].who
+    }
+  }
+}
+
+fn with_paid(plan: Plan, added: [Addition]) -> Plan {
+  proved require are_distinct(added)
   claim is_stretch_of(result, plan)
+  claim every each in added { added_on(each.date, each.who, result, plan) == each.amount }
   claim every who in 0..2 {
     every date: Date {
-      added_on(date, who, result, plan) == (chosen[who].get(date) else 0)
+      added_on(date, who, result, plan) == 0
+        or added.any(each => each.date == date and each.who == who)
     }
   }
 
-  parents = [plan.parents[0].with_paid(chosen[0]), plan.parents[1].with_paid(chosen[1])]
+  [first, second] = plan.parents
+  parents = [
+    first.with_paid(amounts_by_date(0, added)),
+    second.with_paid(amounts_by_date(1, added)),
+  ]
   changed = Plan { born: plan.born, preschool: plan.preschool, parents }
   proof ends_alike(changed, plan)
   changed
 }
 
-fn additions(plan: Plan, chosen: [Map<Date, Portion>; 2]) -> List<Addition> {
-  claim every each in result {
-    chosen[each.who].get(each.date) == each.amount
-      and each.level == plan.parents[each.who].day(each.date).leave.level
+fn amounts_by_date(who: Who, added: [Addition]) -> Map<Date, Portion> {
+  proved require are_distinct(added)
+  claim every each in added { each.who != who or result.get(each.date) == each.amount }
+  claim every date, _ in result { added.any(each => each.date == date and each.who == who) }
+
+  var amounts = Map<Date, Portion>()
+  for each in added {
+    if each.who == who { amounts[each.date] = each.amount }
   }
 
-  claim every date in plan.born.through(plan.last_day()) {
-    every who in 0..2 {
-      if chosen[who].has(date) { result.any(each => each.date == date and each.who == who) }
-    }
-  }
-
-  var found = List<Addition>()
-  for date in plan.born.through(plan.last_day()) {
-    for who, parent in plan.parents {
-      amount = chosen[who].get(date) else continue
-      found.push(Addition { date, who, level: parent.day(date).leave.level, amount })
-    }
-  }
-
-  found
+  amounts
 }

@@ -24,31 +24,60 @@ fn Situation.new(plan: Plan, asked: Stretch) -> Situation {
 }
 
 // One parent's unpaid leave on one date, which is still to try.
-data Candidate { date: Date, place: Place, unpaid: Portion }
+data Candidate { place: Place, unpaid: Portion }
 
-// Returns how much each parent should add on each date.
-fn choose(scheme: Scheme, situation: Situation) -> [Map<Date, Portion>; 2] {
+fn choose(scheme: Scheme, situation: Situation) -> List<Addition> {
   claim succeeds == ages_fit_calendar(scheme, situation.born)
+  claim if succeeds { are_distinct(result) }
   claim if succeeds {
-    every who in 0..2 {
-      every _, amount in result[who] { amount > 0 }
+    every each in result {
+      each.amount > 0 and each.level == situation.parents[each.who].day(each.date).leave.level
     }
   }
 
   Situation { parents, born, last_day, from, monthly_income, keep } = situation
   var draft = Draft(scheme, parents, born, last_day)
-  var chosen = [Map<Date, Portion>(), Map<Date, Portion>()]
   var to_try =
     List.filled_by(draft.months.size, month => candidates_in(month, draft, parents, from))
   while lowest_month(draft, to_try) is some(month) {
     if monthly_income is some(enough) and draft.totals[month] >= enough { break }
-    Candidate { date, place, unpaid } = to_try[month][0]
-    is_added = draft.try_adding(place, 1, (before, after) => keeps_enough(keep, before, after))
-    if is_added { chosen[place.who].get_or_insert(date, 0) += 1 }
-    if not is_added or chosen[place.who].get(date) == unpaid { _ = to_try[month].remove(0) }
+    edit best = to_try[month][0]
+    is_added = draft.try_adding(best.place, 1, (before, after) => keeps_enough(keep, before, after))
+    if is_added { best.unpaid -= 1 }
+    if not is_added or best.unpaid == 0 { _ = to_try[month].remove(0) }
   }
 
-  chosen
+  additions_in(draft, situation)
+}
+
+// Lists the paid leave that the draft has beyond what the parents planned.
+fn additions_in(draft: Draft, situation: Situation) -> List<Addition> {
+  claim are_distinct(result)
+  claim every each in result {
+    each.amount > 0 and each.level == situation.parents[each.who].day(each.date).leave.level
+  }
+
+  var found = List<Addition>()
+  for done, date in situation.born.through(situation.last_day) {
+    invariant are_distinct(found)
+    invariant every each in found { time.days_between(situation.born, each.date) < done }
+
+    for who, parent in situation.parents {
+      invariant are_distinct(found)
+      invariant every each in found {
+        time.days_between(situation.born, each.date) < done
+          or (each.date == date and each.who < who)
+      }
+
+      planned = parent.day(date).leave
+      amount = draft.requested(draft.place_of(date, who)) - planned.paid
+      if amount > 0 {
+        found.push(Addition { date, who, level: planned.level, amount })
+      }
+    }
+  }
+
+  found
 }
 
 // Lists the best paid first. The sort is stable, so a tie goes by date and then by parent.
@@ -59,7 +88,7 @@ fn candidates_in(month: Size, draft: Draft, parents: [Parent; 2], from: Date) ->
     for who, parent in parents {
       unpaid = parent.day(day.date).leave.unpaid
       if day.date >= from and unpaid > 0 and day.rates[who] > 0 {
-        found.push(Candidate { date: day.date, place: Place { month, day: at, who }, unpaid })
+        found.push(Candidate { place: Place { month, day: at, who }, unpaid })
       }
     }
   }
