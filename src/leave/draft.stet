@@ -1,9 +1,10 @@
 // A plan that can be asked what more paid leave would lead to. Stretching asks that thousands of
 // times, so the calendars are only read once, and the months before that leave aren't drawn again.
 import time { Date }
-import ./income { Payment, benefit_for, daily_rate, salary_in }
+import ./income { Payment, benefit_for, daily_rate }
 import ./ledger { Ledger, Request }
 import ./plan { Parent }
+import ./salary { salary_in }
 import ./scheme { Scheme }
 import ./timeline { cutoffs_for, date_at_age, request_for }
 import ./units { Eighths, Kronor, Portion, Who }

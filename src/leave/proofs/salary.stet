@@ -1,5 +1,5 @@
 // Steps in the proof of leave_costs_at_most_double.
-part of income
+part of salary
 
 // Rounds half up.
 spec fn share(amount: Int, part: Int, whole: Int) -> Int {
