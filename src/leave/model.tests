@@ -130,27 +130,16 @@ pub fn Model.months(self, scheme: Scheme, plan: Plan) -> List<Month> {
 fn Model.income(self, scheme: Scheme, plan: Plan, who: Int, month: YearMonth) -> Income {
   parent = plan.parents[who]
   salary = parent.monthly_salary.units
-  var drawn = 0, benefit = 0, usual = 0, kept = 0
+  var drawn = 0, benefit = 0
   for date in month.first_day().through(month.last_day()) {
     paid = if @paid.get(time.days_between(plan.born, date)) is some(both) { both[who] } else { 0 }
     drawn += paid
     benefit += paid * ore_per_day(scheme.levels[leave_of(parent, date).level].pay, salary)
-    usual += look_up(parent.work, date)
-    kept += salaried(parent, date)
   }
 
-  if usual == 0 {
-    turn_began = later(month.first_day(), -7 * parent.work.weeks.size)
-    for date in turn_began.through(later(month.first_day(), -1)) {
-      usual += look_up(parent.work, date)
-      kept += salaried(parent, date)
-    }
-  } else if is_thin(month, parent) {
-    turn = turn_through(month, parent)
-    usual = turn.sum(date => Int(look_up(parent.work, date)))
-    kept = turn.sum(date => salaried(parent, date))
-  }
-
+  earning = earning_dates(month, parent)
+  usual = earning.sum(date => Int(look_up(parent.work, date)))
+  kept = earning.sum(date => salaried(parent, date))
   Income {
     drawn,
     benefit: Kronor.units(rounded(benefit, 8)),
@@ -158,13 +147,23 @@ fn Model.income(self, scheme: Scheme, plan: Plan, who: Int, month: YearMonth) ->
   }
 }
 
-fn turn_through(month: YearMonth, parent: Parent) -> List<Date> {
-  List.filled_by(7 * parent.work.weeks.size, back => later(month.last_day(), -back))
+// The dates whose work earns a month's salary.
+fn earning_dates(month: YearMonth, parent: Parent) -> List<Date> {
+  own = month.first_day().through(month.last_day())
+  if own.all(date => look_up(parent.work, date) == 0) {
+    return turn_through(later(month.first_day(), -1), parent)
+  }
+
+  if is_thin(month, parent) { turn_through(month.last_day(), parent) } else { own }
+}
+
+fn turn_through(last: Date, parent: Parent) -> List<Date> {
+  List.filled_by(7 * parent.work.weeks.size, back => later(last, -back))
 }
 
 pub fn is_thin(month: YearMonth, parent: Parent) -> Bool {
   own = month.first_day().through(month.last_day())
-  average_work(own, parent) < average_work(turn_through(month, parent), parent) / 2.0
+  average_work(own, parent) < average_work(turn_through(month.last_day(), parent), parent) / 2.0
 }
 
 fn average_work(dates: [Date], parent: Parent) -> F64 {
