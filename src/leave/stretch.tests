@@ -21,24 +21,17 @@ test "a plan with no stretch stays as it is" (seed: u64) {
   expect Stretched(scheme, plan) == Stretched { plan, added: [] }
 }
 
-test "the random families reach the cases that stretching tells apart" {
-  var reached = Set<Event>()
+test "the random families reach the cases that stretching and rounding tell apart" {
+  var stretching = Set<Event>(), rounding = Set<Event>()
   for seed in 0..40 {
     (scheme, plan) = random_stretching_family(u64(seed))
-    reached.add_all(StretchModel(scheme, plan).events)
+    modeled = StretchModel(scheme, with_round_up(plan, true))
+    stretching.add_all(modeled.events)
+    rounding.add_all(modeled.rounding_events)
   }
 
-  expect reached == Set.of(Event.all)
-}
-
-test "the random families reach the cases that rounding tells apart" {
-  var reached = Set<Event>()
-  for seed in 0..40 {
-    (scheme, plan) = random_stretching_family(u64(seed))
-    reached.add_all(StretchModel(scheme, with_round_up(plan, true)).rounding_events)
-  }
-
-  expect reached.has_all(Set.of([Event.added, :not_paid, :costs_leave, :costs_kept_days]))
+  expect stretching == Set.of(Event.all)
+  expect rounding.has_all(Set.of([Event.added, :not_paid, :costs_leave, :costs_kept_days]))
 }
 
 test "rounding keeps to the dates that stretching chose, and fills each or leaves it" (seed: u64) {

@@ -17,88 +17,102 @@ pub type Event =
   | pays_nothing
   | frees_leave
 
+fn Event.is_accepted(self) -> Bool { self is :added | :frees_leave }
+
 pub data StretchModel {
   plan: Plan,  // With a period for each date.
-  added: List<Addition>,
   timeline: Timeline,
   months: List<Month>,
-  events: Set<Event>,  // What happened on the way, so that a test can tell which cases it reached.
-  rounding_events: Set<Event>,
-  unrounded: Int,  // How many dates rounding tried and left, for both parents.
+  added: List<Addition> = [],
+  events: Set<Event> = Set(),  // What happened, so that a test can tell which cases it reached.
+  rounding_events: Set<Event> = Set(),
+  unrounded: Int = 0,  // How many dates rounding tried and left, for both parents.
 }
 
 data Unpaid { date: Date, who: Int, level: Int, rate: Int, left: Int, added: Int = 0 }
 
 pub fn StretchModel.new(scheme: Scheme, original: Plan) -> StretchModel {
   asked = original.stretch else panic("the model is only for plans with a stretch")
-  var plan = day_by_day(original), unpaid = List<Unpaid>(), events = Set<Event>()
-  for date in (asked.from else plan.born).through(plan.last_day()) {
-    for who, parent in original.parents {
+  plan = day_by_day(original)
+  laid_out = lay_out(scheme, plan)
+  months = income.by_month(scheme.levels, plan, laid_out.days)
+  var stretched = StretchModel { plan, timeline: laid_out, months }
+
+  var unpaid = unpaid_from(asked.from else plan.born, scheme, original)
+  if unpaid.any(each => each.rate == 0 and each.left > 0) { stretched.events.add(:pays_nothing) }
+  unpaid.retain(each => each.rate > 0)
+
+  stretched.add_eighths(scheme, asked, edit unpaid)
+  if asked.round_up { stretched.round_up(scheme, asked, edit unpaid) }
+  stretched.added = unpaid.filter(each => each.added > 0).map(each => {
+    Addition { date: each.date, who: each.who, level: each.level, amount: each.added }
+  })
+
+  stretched
+}
+
+// Lists every date for both parents, by date and then by parent.
+fn unpaid_from(from: Date, scheme: Scheme, plan: Plan) -> List<Unpaid> {
+  var unpaid = List<Unpaid>()
+  for date in from.through(plan.last_day()) {
+    for who, parent in plan.parents {
       leave = model.leave_of(parent, date)
       rate = model.ore_per_day(scheme.levels[leave.level].pay, parent.monthly_salary.units)
-      if rate > 0 {
-        unpaid.push(Unpaid { date, who, level: leave.level, rate, left: leave.unpaid })
-      }
-
-      if rate == 0 and leave.unpaid > 0 { events.add(:pays_nothing) }
+      unpaid.push(Unpaid { date, who, level: leave.level, rate, left: leave.unpaid })
     }
   }
 
-  var laid_out = lay_out(scheme, plan)
-  var months = income.by_month(scheme.levels, plan, laid_out.days)
+  unpaid
+}
+
+fn StretchModel.add_eighths(edit self, scheme: Scheme, asked: Stretch, edit unpaid: [Unpaid]) {
   loop {
-    open = months.filter(month => unpaid.any(each => each.is_to_try_in(month)))
-    lowest = open.min_by(month => (month.total().units, month.month.first_day())) else break
+    open = @months.filter(month => unpaid.any(each => each.is_to_try_in(month)))
+    lowest = open.min_by(month => (month.total().units, month.month.first_day())) else return
     if asked.monthly_income is some(enough) and lowest.total() >= enough {
-      events.add(:enough)
-      break
+      @events.add(:enough)
+      return
     }
 
     best =
       unpaid.find_min_by(each => (not each.is_to_try_in(lowest), -each.rate, each.date, each.who))
     edit tried = unpaid[best else panic("the month has leave to try")]
-    at = time.days_between(plan.born, tried.date)
-    trial = with_more_paid(plan, tried.who, at, 1)
-    outcome = lay_out(scheme, trial)
-    event = judge(asked, laid_out, outcome, tried.who, at, 1)
-    events.add(event)
-    if event is not :added | :frees_leave {
-      tried.left = 0
-      continue
-    }
-
-    tried.left -= 1
-    tried.added += 1
-    plan = trial
-    laid_out = outcome
-    months = income.by_month(scheme.levels, plan, laid_out.days)
+    event = @try_paying(scheme, asked, edit tried, 1)
+    @events.add(event)
+    tried.left = if event.is_accepted() { tried.left - 1 } else { 0 }
   }
+}
 
-  var rounding_events = Set<Event>(), unrounded = 0
+fn StretchModel.round_up(edit self, scheme: Scheme, asked: Stretch, edit unpaid: [Unpaid]) {
   for edit tried in unpaid {
-    at = time.days_between(plan.born, tried.date)
-    rest = model.leave_of(plan.parents[tried.who], tried.date).unpaid
-    if not asked.round_up or tried.added == 0 or rest == 0 { continue }
-    trial = with_more_paid(plan, tried.who, at, rest)
-    outcome = lay_out(scheme, trial)
-    event = judge(asked, laid_out, outcome, tried.who, at, rest)
-    rounding_events.add(event)
-    if event is not :added | :frees_leave {
-      unrounded += 1
-      continue
-    }
+    rest = model.leave_of(@plan.parents[tried.who], tried.date).unpaid
+    if tried.added == 0 or rest == 0 { continue }
+    event = @try_paying(scheme, asked, edit tried, rest)
+    @rounding_events.add(event)
+    if not event.is_accepted() { @unrounded += 1 }
+  }
+}
 
-    tried.added += rest
-    plan = trial
-    laid_out = outcome
-    months = income.by_month(scheme.levels, plan, laid_out.days)
+// Lays the plan out with this much more of the leave paid, and keeps that plan if it's accepted.
+fn StretchModel.try_paying(
+  edit self,
+  scheme: Scheme,
+  asked: Stretch,
+  edit tried: Unpaid,
+  amount: Int,
+) -> Event {
+  at = time.days_between(@plan.born, tried.date)
+  trial = with_more_paid(@plan, tried.who, at, amount)
+  outcome = lay_out(scheme, trial)
+  event = judge(asked, @timeline, outcome, tried.who, at, amount)
+  if event.is_accepted() {
+    tried.added += amount
+    @months = income.by_month(scheme.levels, trial, outcome.days)
+    @plan = trial
+    @timeline = outcome
   }
 
-  added = unpaid.filter(each => each.added > 0).map(each => {
-    Addition { date: each.date, who: each.who, level: each.level, amount: each.added }
-  })
-
-  StretchModel { plan, added, timeline: laid_out, months, events, rounding_events, unrounded }
+  event
 }
 
 fn Unpaid.is_to_try_in(self, month: Month) -> Bool {
