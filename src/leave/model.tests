@@ -104,7 +104,7 @@ fn Model.pass_deadlines(edit self, scheme: Scheme, born: Date, date: Date) {
   }
 }
 
-pub fn Model.keep(edit self, limit: Int) {
+fn Model.keep(edit self, limit: Int) {
   while @tokens.count(token => token.fate is :remaining) > limit {
     level = @tokens.last_where(token => token.fate is :remaining)?.level else panic("one remains")
     richer = if @count(level, 0, :remaining) > @count(level, 1, :remaining) { 0 } else { 1 }

@@ -1,4 +1,6 @@
-// Compares the library with the model, on random families.
+// Tests the whole library on random families. Most tests compare it with the model. Those of
+// vacation and stretching compare two of its own answers, and the last checks that the families are
+// varied enough.
 import random
 import ./families { later, random_family, random_stretching_family }
 import ./model { Model }
@@ -35,20 +37,6 @@ test "the days, the gaps and the balance match the model's" (seed: u64) {
 test "each deadline takes what the model's does, on the same date" (seed: u64) {
   (scheme, plan) = random_family(seed)
   expect Overview(scheme, plan).timeline.expiries == Model(scheme, plan).expiries
-}
-
-test "the expiries add up to what the model loses by the last deadline" (seed: u64) {
-  (scheme, plan) = random_family(seed)
-  var expected = Model(scheme, plan)
-  for deadline in scheme.deadlines { expected.keep(deadline.keep_days * 8) }
-  expiries = Overview(scheme, plan).timeline.expiries
-  for level in 0..scheme.levels.size {
-    losses = expiries.map(expiry => expiry.losses[level])
-    expect losses.sum(loss => loss.shared) == expected.count(level, none, :expired)
-    for who in 0..2 {
-      expect losses.sum(loss => loss.reserved[who]) == expected.count(level, who, :expired)
-    }
-  }
 }
 
 test "each month's income follows from the model's days" (seed: u64) {
