@@ -3,7 +3,7 @@ import json { Json }
 import scan
 import time { Date }
 import unicode
-import ./notation { Dates, Fraction, WrittenAmount, WrittenKronor, read_weekdays }
+import ./notation { Dates, Fraction, BoundedKronor, UnboundedKronor, read_weekdays }
 import ./plan { Leave, Parent, Period, Periods, Plan, Rota, Stretch, max_stretched_dates }
 import ./scheme {
   Deadline, Level, NoticeRules, Pay, Percent, Scheme, Together, WholeDays, employer_key,
@@ -13,6 +13,9 @@ import ./units { Portion, full_day }
 // Says what's wrong with a file, and where.
 pub data Invalid { message: Text }
 
+// The next three mirror Scheme, Level and Pay only so that a level's amounts are read as
+// BoundedKronor, while the library's callers give plain Amounts. Scheme's `where` is repeated so
+// that a file with no levels is refused as it's read, since building such a Scheme would panic.
 data WrittenScheme {
   levels: List<WrittenLevel>,
   together: Together,
@@ -31,10 +34,12 @@ data WrittenLevel {
 
 data WrittenPay {
   percent: Percent = 0,
-  yearly_ceiling: WrittenAmount?,
-  daily_minimum: WrittenAmount = WrittenKronor { kronor: 0 },
+  yearly_ceiling: BoundedKronor?,
+  daily_minimum: BoundedKronor = UnboundedKronor { kronor: 0 },
 }
 
+// A plan's file has its own shape. It names levels and weekdays, has runs of dates, and may list
+// its periods in any order.
 data WrittenPlan {
   born: Date,
   preschool: Date,
@@ -48,7 +53,7 @@ WrittenPlan is Json
 data WrittenParent {
   name: Text,
   employer: Text,
-  monthly_salary: WrittenAmount,
+  monthly_salary: BoundedKronor,
   work: List<Map<Text, Fraction>>,
   first_work_week: Date?,
   days_off: List<Dates> = [],
@@ -64,7 +69,7 @@ data WrittenLeave {
 }
 
 data WrittenStretch {
-  monthly_income: WrittenAmount?,
+  monthly_income: BoundedKronor?,
   keep: Map<Text, WholeDays> = Map(),
   from: Date?,
   round_up: Bool = false,

@@ -1,7 +1,7 @@
 import random { Rng }
 import ./notice { period_for }
 import ./samples { example_plan, example_scheme, on }
-import ./units { Amount }
+import ./units { Amount, max_amount }
 import ./writing { WrittenFamily }
 
 // Each returns what's wrong with the example once `before` has been replaced in it.
@@ -57,6 +57,12 @@ test "a scheme's mistakes are named" {
   expect scheme_problem("77.6", "100.01").starts_with(`line 7: "levels[0].pay.percent": `)
   expect scheme_problem("yearly_ceiling", "ceiling")
     .starts_with(`"levels[0].pay": line 7: the name at column 32 isn't allowed here`)
+}
+
+test "a scheme with no levels is refused" {
+  text = `{"levels": [], "together": {"days": 0, "before_age_months": 1}, "deadlines": [], `
+    + `"notice": {"usual": {"days": 0}}}`
+  expect read_scheme(text) fails Invalid { message: "line 1: a scheme needs a benefit level" }
 }
 
 test "mistakes in a plan's dates are named" {
@@ -139,6 +145,12 @@ test "an amount with a point between its thousands is refused" {
       + "must be a number from 0 to 1000000000000, with at most 2 digits after the point"
   expect scheme_problem("592000", each("592.000", "592.500"))
     .starts_with(`line 7: "levels[0].pay.yearly_ceiling": `)
+}
+
+test "an amount can be as large as the limit, and a larger one is told that limit" {
+  expect plan_problem("41000", "{max_amount}") == "nothing"
+  expect plan_problem("41000", "{max_amount}.01")
+    == "line 12: \"parents[0].monthly_salary\": must be 0 to {max_amount}"
 }
 
 // Reads the examples with this field in the flat level's pay, in Elin or in a stretch.

@@ -1,26 +1,30 @@
 // How people write amounts, fractions, weekdays and runs of dates in their files.
 import json
 import time { Date }
-import ./units { Amount, Kronor, Portion, days_text, full_day }
+import ./units { Amount, Kronor, Portion, days_text, full_day, max_amount }
 
-// A Decimal's own reader accepts extra zeros, and would take 41.000 for 41 kronor.
-pub data WrittenKronor { kronor: Kronor }
+// An amount is read in two steps, so that each mistake gets its own message. This one is about how
+// it's written, whatever its sign or size. Kronor's own reader won't do, since it accepts extra
+// zeros, and would take 41.000 for 41 kronor.
+pub data UnboundedKronor { kronor: Kronor }
 
-pub type WrittenAmount = WrittenKronor
+// The second step is that it's in an Amount's range. A `where`'s message has to be a plain literal,
+// so a test in files.tests holds this one to max_amount.
+pub type BoundedKronor = UnboundedKronor
   where Amount.of(it.kronor) is not none, "must be 0 to 1000000000000"
 
-WrittenKronor is Shown {
+UnboundedKronor is Shown {
   fn text(self) -> Text { @kronor.text() }
 }
 
-pub WrittenKronor is FromText {
+pub UnboundedKronor is FromText {
   is_number = true
-  misfit = "must be a number from 0 to 1000000000000, with at most 2 digits after the point"
+  misfit = "must be a number from 0 to {max_amount}, with at most 2 digits after the point"
 
-  fn read(text: Str) -> WrittenKronor? {
+  fn read(text: Str) -> UnboundedKronor? {
     if text.cut('.') is (_, some(after)) and after.skip(0, digits) > 2 { return none }
     number = try json.Number.of(text)  // Even in quotes, it can't be "41." or ".5".
-    WrittenKronor { kronor: try json.try_decode<Kronor>(number.source) }
+    UnboundedKronor { kronor: try json.try_decode<Kronor>(number.source) }
   }
 }
 

@@ -1,8 +1,8 @@
 test "an amount is a JSON number, whose exponent doesn't count as decimals" {
   valid = each("41500", "41500.0", "41500.00", "4.15e4", "4.15E+004")
-  expect WrittenKronor.read(valid) == WrittenKronor { kronor: 41_500 }
+  expect UnboundedKronor.read(valid) == UnboundedKronor { kronor: 41_500 }
   invalid = each("4.150e4", "41.", ".5", "+41", "041", " 41", "1.000.000", "41,000", "")
-  expect WrittenKronor.read(invalid) is none
+  expect UnboundedKronor.read(invalid) is none
 }
 
 test "a fraction reads back from its text" (fraction: Fraction) {

@@ -13,8 +13,11 @@ pub type Who = Int where 0 <= it <= 1
 
 pub type Kronor = Decimal(2)
 
-// A salary or a rate. The limit only keeps the sums that are made of them from overflowing.
-pub type Amount = Kronor where 0 <= it <= 1_000_000_000_000
+// This only keeps the sums of amounts from overflowing.
+pub const max_amount = 1_000_000_000_000
+
+// A salary or a rate.
+pub type Amount = Kronor where 0 <= it <= max_amount
 
 // Returns the least part of a day that two parents' portions must share, however they're staggered.
 pub fn overlap(first: Portion, second: Portion) -> Portion {
