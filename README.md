@@ -1,11 +1,78 @@
 # Two Parents' Leave Plan
 
-A library, with a small command, that lays two parents' leave over their work calendars. It shows the days drawn, the planned days that won't be paid, gaps in care before preschool, days about to expire, when to notify each employer, and monthly income before tax. It can also choose which unpaid leave to take paid, so that the days last.
+This is a library, with a small command, for planning parental leave. It's for the employees of a Swedish hearing aid company, who ask how to make their leave last until preschool begins, and for the personnel office that advises them.
+
+The office writes the benefit's rules in a *scheme*, and two parents write their work and their leave in a *plan*. From those, the report shows the days drawn, the planned days that won't be paid, gaps in care before preschool, days about to expire, when to notify each employer, and monthly income before tax. It can also choose which unpaid leave to take paid, so that the days last.
+
+## A first report
+In [examples/summer.json](examples/summer.json), Elin is home from the birth until the end of July. Jonas then takes four weeks, and leaves his Fridays unpaid.
+
+```json
+{
+  "born": "2027-06-07",
+  "preschool": "2027-09-01",
+  "parents": [
+    {
+      "name": "Elin", "employer": "Klang Hörsel AB", "monthly_salary": 41000,
+      "work": [{"mon-fri": 1}],
+      "leave": [{"from": "2027-06-07", "to": "2027-07-31", "weeks": [{"mon-fri": {"paid": 1}}]}]
+    },
+    {
+      "name": "Jonas", "employer": "Region Skåne", "monthly_salary": 34500,
+      "work": [{"mon-fri": 1}],
+      "leave": [{"from": "2027-08-02", "to": "2027-08-27",
+                 "weeks": [{"mon-thu": {"paid": 1}, "fri": {"unpaid": 1}}]}]
+    }
+  ]
+}
+```
+
+From the project's folder, build the command, and give it a scheme and that plan:
 
     stet build
-    tmp/main examples/scheme.json examples/plan.json
+    tmp/main examples/scheme.json examples/summer.json
 
-That prints [examples/report.txt](examples/report.txt). The exit code is 0 for a report, even one with gaps, 1 for a mistake in a file, 2 for a wrong command line or an unreadable file, and 3 for lost output.
+It prints this report:
+
+```text
+Days at the end of 2027-08-31
+level   for     entitlement  Elin drew  Jonas drew  remaining  expired
+income  Elin             90         40           0         50        0
+income  Jonas            90          0          16         74        0
+income  either          210          0           0        210        0
+flat    Elin              0          0           0          0        0
+flat    Jonas             0          0           0          0        0
+flat    either           90          0           0         90        0
+Taken together: 0 of 60
+
+Planned days that won't be paid: none
+
+Gaps in care before preschool on 2027-09-01
+week of     days  uncovered
+2027-08-30     2  mon, tue
+
+Days that expire unless more are drawn
+draw before  age       level   for Elin  for Jonas  for either
+2031-06-07   4 years   income         2         26         210
+2031-06-07   4 years   flat           0          0          90
+2039-06-07   12 years  income        48         48           0
+
+Employers to notify
+by          parent  employer         notice    away from   to
+2027-04-07  Elin    Klang Hörsel AB  2 months  2027-06-07  2027-07-30
+2027-05-02  Jonas   Region Skåne     3 months  2027-08-02  2027-08-27
+Elin gets the usual notice: the scheme lists "Region Skåne", but not "Klang Hörsel AB".
+
+Monthly income, in kronor before tax
+month    Elin: days   benefit    salary  Jonas: days   benefit    salary     total
+2027-06          18  18828.18   7454.55            0      0.00  34500.00  60782.73
+2027-07          22  23012.22      0.00            0      0.00  34500.00  57512.22
+2027-08           0      0.00  41000.00           16  14082.88   3136.36  58219.24
+```
+
+So all of their paid leave is granted, but nobody is home on August 30 and 31. For a longer plan, with vacation, parts of days and work weeks that take turns, see [examples/plan.json](examples/plan.json) and [its report](examples/report.txt).
+
+The exit code is 0 for a report, even one with gaps, 1 for a mistake in a file, 2 for a wrong command line or an unreadable file, and 3 for lost output.
 
 In both files, an amount in kronor has at most two digits after its point, even if they're zeros or the amount is in quotes. So `41.000` is refused, with the field's name: write `41000`.
 

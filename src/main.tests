@@ -25,6 +25,14 @@ test "the example gets its report" with scenarios {
   })
 }
 
+const readme: Str = embed "../README.md"
+const summer_plan: Str = embed "../examples/summer.json"
+
+test "README.md shows its first plan, and all of that plan's report" {
+  expect readme.contains("```json\n{summer_plan}```")
+  expect readme.contains("```text\n{report_on(example_scheme, summer_plan)}```")
+}
+
 test "a plan that asks for too much is shown what won't be paid, and why" {
   scheme = example_scheme.replace(`"days": 60`, `"days": 10`).replace("210", "100")
   expected = """
