@@ -186,44 +186,62 @@ The proofs are about the library, from a `Scheme` and a `Plan` to their `Overvie
 - A parent's draw never touches the other's reserved days, and nobody is paid more than their own and the shared days. Their own go first.
 - A parent's work and paid leave never exceed one full day.
 - The days together are what the two are paid beyond one full day on a date. They stay within the scheme's number and its age limit.
-- A parent on vacation is at home, nothing is drawn or refused for them, and all of that date's usual hours count as salaried. Turning those hours into a month's salary is only tested.
+- A parent on vacation is at home, nothing is drawn or refused for them, and all of that date's usual hours count as salaried.
 - Outside vacation, all leave that's planned as paid is paid or refused, and nothing else is paid. A refusal's reason is true when that day ends: the parent has no days left at that level, or they're listed second and a limit on days together stops them.
-- Every refusal is in a row of unpaid days for its parent and level. Within a row, all of that parent's dates with paid leave at that level are refused, wholly or partly, for its reason. A row's count of days, the rows' order, that none ends early, and printing them are only tested.
+- Every refusal is in a row of unpaid days for its parent and level. Within a row, all of that parent's dates with paid leave at that level are refused, wholly or partly, for its reason.
 
 **Deadlines**
 - From a deadline on, no more is paid than it lets the family keep.
 - Every deadline is listed, in order, and takes just what the family has left on its date beyond what it may keep. No other days expire.
-- The step that lets days expire takes the last level first, and a level's shared days before its reserved ones. That each listed deadline is split in that way, and how it's split between the parents, is only tested.
+- The step that lets days expire takes the last level first, and a level's shared days before its reserved ones.
 
 **Care and notices**
 - A parent's hours on a date are those of the week whose turn it is, less only what the leave needs, and none on a holiday or vacation.
 - A date before preschool is listed as a gap just when the parents' work adds up to more than one day, and the gap is the excess.
-- Every day that leave takes a parent from work is within a notice of theirs, which is due at least their employer's notice period before that day. That includes a holiday on which they'd usually work. Recognizing the employer's name is only tested.
+- Every day that leave takes a parent from work is within a notice of theirs, which is due at least one notice period before that day, going by the period that was found for their employer. That includes a holiday on which they'd usually work.
 - A notice begins and ends on such a day, never on vacation. It's due exactly one notice period before it begins, and the earliest due is listed first.
-- A notice is marked as listed just when its employer is recognized as one in the scheme. The report's warning is only tested.
+- A notice is marked as listed just when its employer is recognized as one in the scheme.
 
 **Salary**
-- One more date of leave lowers the salary that's worked out for any month by at most twice what the work that it takes earns on average, and an öre of rounding. [NOTES.md](NOTES.md) defines that average. What it does cost, and that the overview has that salary, is only tested.
+- In the step that works out a month's salary, one more date of leave lowers it by at most twice what the work that it takes earns on average, and an öre of rounding. Rule 12 in [NOTES.md](NOTES.md) defines that average.
 
 **Stretching**
-- It only turns a date's unpaid leave into paid leave at the same level. The plan's dates stay the same, and so do each parent's worked and salaried hours on every date. That a month's salary is then the same is only tested.
+- Stretching only turns a date's unpaid leave into paid leave at the same level. The plan's dates stay the same, and so do each parent's worked and salaried hours on every date.
 - The gaps and notices are those of the plan as it was written.
 - Each of the plan's dates that a parent gains leave on is listed, and each listed amount and level is what was added.
 - Rounding only adds leave, and only on dates that stretching had already chosen for that parent. A date that it changes gets all of its unpaid leave.
-- Without `round_up`, the rounding step changes nothing.
-- Three more rules are checked on every call, after any rounding, and the program panics rather than break one. That it never has to is only tested.
-  - All that was added is paid.
-  - Neither parent is paid less leave on any date than in the plan as written.
-  - On the plan's last day, each level has its `keep`, or else no fewer days than it would have had without stretching. Those days may all be reserved for one parent, and a later deadline can still take them.
+- Without `round_up`, nothing is rounded.
 
-## What's only tested
-- Which leave stretching chooses and when it stops, including `from` and `monthly_income`, and that its list is in order with nothing twice.
-- That a date is rounded up whenever it can be, and is counted when it can't, and that rounding takes no paid leave or kept days that stretching had made room for.
-- Reading the files and writing the report, so all else that lies between the library and the command's user.
-- Each month's income, apart from that limit on what a day costs, and its count of days drawn.
-- That no gap or notice is listed twice, that gaps are in order, and that each period has a notice of its own.
-- That nothing panics. Sums and indexes that aren't proved safe are checked at run time.
-
-Random families are compared with a plain model, day by day, deadline by deadline and notice by notice. They're also written to files and read back, and every cell of their reports is compared with the model. Stretching is compared with a model that lays the whole plan out afresh for each eighth, and for each date that it rounds. Other tests use worked examples, damaged files, a plan that spans 9,999 years and a stretch of 5,000 dates.
+## What's checked on every call
+Stretching checks its own answer, after any rounding, and panics rather than break one of these rules:
+- All that was added is paid.
+- Neither parent is paid less leave on any date than in the plan as written.
+- On the plan's last day, each level has its `keep`, or else no fewer days than it would have had without stretching. Those days may all be reserved for one parent, and a later deadline can still take them.
 
 If you build a `Scheme` or a `Plan` in code, its ranges, the order of its periods, its levels and the limits on `stretch` are checked at run time, and a wrong one panics. The JSON readers refuse those with a message.
+
+## What's only tested
+No proof covers the following.
+
+**Days and deadlines**
+- Each row of unpaid days has the right count of days, the rows are in order, and none ends early.
+- Each deadline that's listed is split among the levels, the shared days and the two parents' reserved days in the right order.
+
+**Care and notices**
+- An employer's name is recognized whatever its capitals, spaces and punctuation, and the report warns of one that isn't listed.
+- Gaps are in order, each period that takes working time has a notice of its own, and no gap or notice is listed twice.
+
+**Income**
+- Each month has the right salary, benefit and count of days drawn. That includes turning salaried hours into a salary, so that neither vacation nor stretching lowers it.
+- The salary in the overview is the one for which the limit on a day's cost is proved.
+
+**Stretching**
+- Stretching chooses its leave and stops as described above, including `from` and `monthly_income`. Its list is in order, with nothing twice.
+- A date is rounded up whenever it can be, and is counted when it can't. Rounding takes no paid leave or kept days that stretching had made room for.
+- Stretching's answer always passes its own check.
+
+**The whole program**
+- The command reads the files and writes the report as described above.
+- Nothing panics. Sums and indexes that aren't proved safe are checked at run time.
+
+Random families are compared with a plain model, day by day, deadline by deadline and notice by notice. They're also written to files and read back, and every cell of their reports is compared with the model. Stretching is compared with a model that lays the whole plan out afresh for each eighth, and for each date that it rounds. Other tests use worked examples, damaged files, a plan that spans 9,999 years and a stretch of 5,000 dates.
