@@ -134,6 +134,7 @@ pub proof fn rounding_keeps_to_chosen_dates(scheme: Scheme, plan: Plan, date: Da
     without = Stretch { ..asked, round_up: false }
     plain = Plan { ..plan, stretch: without }
     if Stretched(scheme, plan) returns rounded and Stretched(scheme, plain) returns unrounded {
+      // The choice can't tell the two plans apart.
       ends_alike(plain, plan)
       prove identical(Situation(plain, without), Situation(plan, asked))
       prove unrounded.added == choose(scheme, Situation(plan, asked))

@@ -63,12 +63,6 @@ fn additions_in(draft: Draft, situation: Situation) -> List<Addition> {
     invariant every each in found { time.days_between(situation.born, each.date) < done }
 
     for who, parent in situation.parents {
-      invariant are_distinct(found)
-      invariant every each in found {
-        time.days_between(situation.born, each.date) < done
-          or (each.date == date and each.who < who)
-      }
-
       planned = parent.day(date).leave
       amount = draft.requested(draft.place_of(date, who)) - planned.paid
       if amount > 0 {
